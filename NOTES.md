@@ -1,0 +1,19 @@
+# Notes
+
+## Open questions
+- **Can a correction make the code longer?** SPEC.md says that patched code keeps its addresses, so
+  here a correction only overwrites words. A longer fix has to jump to unused words in the image.
+- **Should a patch set be refused while the machine is partway through the code that it changes?**
+  It isn't. The machine carries on from the same address, as if its ROM had been swapped. Only the
+  caller knows which points in its firmware are safe, so it chooses when to install.
+- **Is spare memory or time the scarcer?** The planner saves spare memory. It doesn't know which
+  code runs most, so another plan that fits might add fewer cycles.
+
+## Rules that must always hold
+1. Patched firmware computes just what the corrected image would, and sees the same addresses. Only
+   its timing differs.
+2. A plan never needs more comparators or spare memory than the chip has, or a longer diversion.
+3. A patch set takes effect all at once, between two instructions. If it's refused, nothing changes.
+4. Corrections that can be made to fit are never turned away, and no spare memory is wasted on them.
+5. A plan never goes into a chip that has different firmware.
+6. The outputs, spare memory and added cycles that I'm told of are exact, however often I pause.
