@@ -2,14 +2,21 @@
 
 pub module
 
+import ./core/cpu
 import ./core/firmware
 import ./core/isa
+import ./core/machine
 
 pub type RegisterNumber = isa.RegisterNumber
 
 pub type Op = isa.Op
 pub type Firmware = firmware.Firmware
 pub type BadImage = firmware.BadImage
+
+pub type Machine = machine.Machine
+pub type Report = cpu.Report
+pub type Stop = cpu.Stop
+pub type Fault = cpu.Fault
 
 // Returns the bytes of an image that has these instructions and tables, one after another.
 pub fn assemble(parts: [List<u16>]) -> List<u8> { firmware.assemble(parts) }

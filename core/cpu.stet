@@ -1,0 +1,205 @@
+// The interpreter. It runs code that has been decoded ahead of time, with a slot for each address,
+// since a jump can land on any word.
+
+import ./isa { Op, RegisterNumber, address_count, register_count }
+
+pub type Fault = illegal_instruction(u16) | outside_rom(u16) | divide_by_zero
+
+// Why a run ended. In each case pc is at an instruction that hasn't had any effect and hasn't been
+// counted, and that the next run starts with.
+pub type Stop = halted | paused | needs_input | fault(Fault)
+
+// What one run did. Each fetch takes a cycle.
+pub data Report { stop: Stop, outputs: List<u16>, instructions: Int, cycles: Int }
+
+// The instruction that starts at an address. Its op is none if it can't be run.
+data Slot { op: Op?, a: RegisterNumber = 0, b: RegisterNumber = 0, n: u16 = 0 }
+
+// The ROM as the processor sees it.
+internal type Code { words: List<u16>, slots: List<Slot> }
+
+internal fn Code.new(take words: List<u16>) -> Code {
+  require words.size <= address_count
+
+  slots = List.filled_by(words.size, address => slot_at(words, u16(address)))
+  Code { words, slots }
+}
+
+fn slot_at(words: [u16], address: u16) -> Slot {
+  require address < words.size
+
+  (known, a, b) = isa.decode(words[address])
+  op = known else return Slot { op: none }
+  if op.size == 1 { return Slot { op, a, b } }
+  n = words.get(address +% 1) else return Slot { op: none }
+  Slot { op, a, b, n }
+}
+
+// Says why the slot at this address has no op.
+fn Code.fault_at(self, address: u16) -> Fault {
+  word = @words[address]
+  if isa.decode(word).0 is none { :illegal_instruction(word) } else { :outside_rom(address +% 1) }
+}
+
+// All that a program can change.
+internal data Cpu {
+  pc: u16 = 0,
+  registers: [u16; register_count] = [0; register_count],
+  ram: Box<[u16; address_count]> = Box.of([0; address_count]),
+  inputs: Deque<u16> = Deque(),
+}
+
+internal fn Cpu.run(edit self, code: Code, max_instructions: Size) -> Report {
+  slots = code.slots[..]
+  edit ram = @ram.value
+  var pc = @pc, r = @registers
+  var outputs = List<u16>(), stop = Stop.paused
+
+  // Most instructions make one fetch, so only the fetches after the first are added up.
+  var instructions = 0, later_fetches = 0
+  while instructions < max_instructions {
+    slot = slots.get(pc) else {
+      stop = :fault(:outside_rom(pc))
+      break
+    }
+
+    op = slot.op else {
+      stop = :fault(code.fault_at(pc))
+      break
+    }
+
+    // Each arm moves pc by a constant. Reading the size from the slot would make the next fetch
+    // wait for this one.
+    Slot { a, b, n, .. } = slot
+    match op {
+      :halt => {
+        stop = :halted
+        break
+      }
+      :nop => pc +%= 1
+      :move => {
+        r[a] = r[b]
+        pc +%= 1
+      }
+      :add => {
+        r[a] +%= r[b]
+        pc +%= 1
+      }
+      :subtract => {
+        r[a] -%= r[b]
+        pc +%= 1
+      }
+      :multiply => {
+        r[a] *%= r[b]
+        pc +%= 1
+      }
+      :divide => {
+        if r[b] == 0 {
+          stop = :fault(:divide_by_zero)
+          break
+        }
+
+        r[a] /= r[b]
+        pc +%= 1
+      }
+      :bit_and => {
+        r[a] &= r[b]
+        pc +%= 1
+      }
+      :bit_or => {
+        r[a] |= r[b]
+        pc +%= 1
+      }
+      :bit_xor => {
+        r[a] ^= r[b]
+        pc +%= 1
+      }
+      :shift_left => {
+        r[a] = if r[b] < 16 { r[a] <<% r[b] } else { 0 }
+        pc +%= 1
+      }
+      :shift_right => {
+        r[a] = if r[b] < 16 { r[a] >> r[b] } else { 0 }
+        pc +%= 1
+      }
+      :here => {
+        r[a] = pc
+        pc +%= 1
+      }
+      :jump_to => pc = r[a]
+      :input => {
+        r[a] = @inputs.pop_front() else {
+          stop = :needs_input
+          break
+        }
+
+        pc +%= 1
+      }
+      :output => {
+        outputs.push(r[a])
+        pc +%= 1
+      }
+      :set => {
+        r[a] = n
+        pc +%= 2
+        later_fetches += 1
+      }
+      :add_n => {
+        r[a] = r[b] +% n
+        pc +%= 2
+        later_fetches += 1
+      }
+      :load => {
+        r[a] = ram[r[b] +% n]
+        pc +%= 2
+        later_fetches += 1
+      }
+      :store => {
+        ram[r[b] +% n] = r[a]
+        pc +%= 2
+        later_fetches += 1
+      }
+      :read_rom => {
+        address = r[b] +% n
+        r[a] = code.words.get(address) else {
+          stop = :fault(:outside_rom(address))
+          break
+        }
+
+        pc +%= 2
+        later_fetches += 2
+      }
+      :jump => {
+        pc = n
+        later_fetches += 1
+      }
+      :call => {
+        r[a] = pc +% 2
+        pc = n
+        later_fetches += 1
+      }
+      :if_equal => {
+        pc = if r[a] == r[b] { n } else { pc +% 2 }
+        later_fetches += 1
+      }
+      :if_unequal => {
+        pc = if r[a] != r[b] { n } else { pc +% 2 }
+        later_fetches += 1
+      }
+      :if_less => {
+        pc = if r[a] < r[b] { n } else { pc +% 2 }
+        later_fetches += 1
+      }
+      :if_at_least => {
+        pc = if r[a] >= r[b] { n } else { pc +% 2 }
+        later_fetches += 1
+      }
+    }
+
+    instructions += 1
+  }
+
+  @pc = pc
+  @registers = r
+  Report { stop, outputs, instructions, cycles: instructions + later_fetches }
+}
