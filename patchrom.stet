@@ -12,6 +12,8 @@ pub type RegisterNumber = isa.RegisterNumber
 pub type Op = isa.Op
 pub type Firmware = firmware.Firmware
 pub type BadImage = firmware.BadImage
+pub type Correction = firmware.Correction
+pub type BadCorrection = firmware.BadCorrection
 
 pub type Machine = machine.Machine
 pub type Report = cpu.Report

@@ -38,3 +38,60 @@ pub fn assemble(parts: [List<u16>]) -> List<u8> {
 
   image
 }
+
+// Words that replace those from an address on. Addresses count words, and not bytes.
+pub data Correction { address: u16, words: List<u16> }
+
+// `outside_image` has the correction's position in the list, and `conflict` has an address.
+pub type BadCorrection = outside_image(Size) | conflict(u16)
+
+BadCorrection is Shown {
+  fn text(self) -> Text {
+    match self {
+      :outside_image(position) => "the correction at index {position} goes past the image's end"
+      :conflict(address) => "two corrections give different words for address 0x{address.hex(4)}"
+    }
+  }
+}
+
+spec fn Correction.covers(self, address: Int) -> Bool {
+  @address <= address < @address + @words.size
+}
+
+// Whether `after` has each correction's words, and is the same as `before` everywhere else.
+pub spec fn is_corrected(before: [u16], corrections: [Correction], after: [u16]) -> Bool {
+  after.size == before.size
+    and (every correction in corrections { is_in_place(correction, after) })
+    and every address in 0..before.size {
+      after[address] == before[address]
+        or any correction in corrections { correction.covers(address) }
+    }
+}
+
+spec fn is_in_place(correction: Correction, words: [u16]) -> Bool {
+  correction.address + correction.words.size <= words.size
+    and every i, word in correction.words { words[correction.address + i] == word }
+}
+
+// Returns the firmware that the chip should have been made with. Corrections may come in any order,
+// and may overlap where they agree.
+pub fn Firmware.corrected(self, corrections: [Correction]) -> Firmware fails BadCorrection {
+  claim if succeeds { is_corrected(@words, corrections, result.words) }
+
+  var words = copy @words
+  for position, correction in corrections {
+    start = Int(correction.address)
+    if correction.words.size > words.size - start { fail :outside_image(position) }
+    words[start..start + correction.words.size].copy_from(correction.words)
+  }
+
+  // Where two disagree, the later one has overwritten the earlier.
+  for correction in corrections {
+    for i, word in correction.words {
+      address = correction.address + i
+      if words[address] != word { fail :conflict(u16(address)) }
+    }
+  }
+
+  Firmware { words }
+}

@@ -7,3 +7,19 @@ expect Firmware(List.filled(131_074, u8(0))) fails :too_large(131_074)
 test "an assembled image reads back as the same words" (first: List<u16>, second: List<u16>) {
   expect Firmware(assemble([first, second])).words == first + second
 }
+
+fn corrected(corrections: [Correction]) -> List<u16> {
+  Firmware { words: [10, 11, 12, 13] }.corrected(corrections).words
+}
+
+fn fix(address: u16, words: [u16]) -> Correction { Correction { address, words } }
+
+expect corrected([]) == [10, 11, 12, 13]
+expect corrected([fix(3, [7]), fix(0, [5, 6]), fix(2, [])]) == [5, 6, 12, 7]
+expect corrected([fix(0, [5, 6]), fix(1, [6, 7])]) == [5, 6, 7, 13]
+expect corrected([fix(0, [5]), fix(3, [6, 7])]) fails :outside_image(1)
+expect corrected([fix(0xffff, [5, 6])]) fails :outside_image(0)
+expect corrected([fix(0, [5, 6]), fix(1, [7])]) fails :conflict(1)
+
+// A correction that asks for the original word has still had its say.
+expect corrected([fix(1, [11]), fix(1, [7])]) fails :conflict(1)
