@@ -4,8 +4,13 @@ pub module
 
 import ./core/cpu
 import ./core/firmware
+import ./core/grouping
 import ./core/isa
 import ./core/machine
+
+pub type DiversionSize = grouping.DiversionSize
+
+pub type ComparatorCount = grouping.ComparatorCount
 
 pub type RegisterNumber = isa.RegisterNumber
 
@@ -14,6 +19,9 @@ pub type Firmware = firmware.Firmware
 pub type BadImage = firmware.BadImage
 pub type Correction = firmware.Correction
 pub type BadCorrection = firmware.BadCorrection
+
+pub type Hardware = grouping.Hardware
+pub type DoesNotFit = grouping.DoesNotFit
 
 pub type Machine = machine.Machine
 pub type Report = cpu.Report

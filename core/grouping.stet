@@ -1,0 +1,115 @@
+// Chooses which changed words share a comparator.
+//
+// A word that has a comparator to itself is substituted, which is free. Words that share one are
+// diverted, along with the unchanged words between them, and all of those take spare memory.
+
+pub type ComparatorCount = Int where 0 <= it <= 32
+pub type DiversionSize = Int where 1 <= it <= 256
+
+// What a chip has for patching. The sizes are in words.
+pub data Hardware {
+  comparators: ComparatorCount = 8,
+  spare_words: Size = 128,
+  longest_diversion: DiversionSize = 32,
+}
+
+// Each case has the least that would do, if the rest of the hardware stayed as it is.
+pub type DoesNotFit = needs_comparators(Size) | needs_spare_words(Size)
+
+DoesNotFit is Shown {
+  fn text(self) -> Text {
+    match self {
+      :needs_comparators(count) =>
+        "the corrections need {count.with_noun("comparator", "comparators")}"
+      :needs_spare_words(count) => "the corrections need {count} words of spare memory"
+    }
+  }
+}
+
+// The addresses that one comparator matches, including both ends.
+internal data Span { first: u16, last: u16 } where first <= last
+
+internal fn Span.size(self) -> Size { Int(@last) - @first + 1 }
+
+internal fn Span.spare_words(self) -> Size {
+  if @first == @last { 0 } else { @size() }
+}
+
+// Returns the spans, in order, that cover these addresses with the least spare memory. The
+// addresses have to be in rising order.
+internal fn group(changed: [u16], hardware: Hardware) -> List<Span> fails DoesNotFit {
+  comparators = fewest_spans(changed, hardware.longest_diversion)
+  if comparators > hardware.comparators { fail :needs_comparators(comparators) }
+  spans = cheapest_spans(changed, hardware)
+  spare_words = spans.sum(span => span.spare_words())
+  if spare_words > hardware.spare_words { fail :needs_spare_words(spare_words) }
+  spans
+}
+
+// Making each span as long as it can be takes the fewest.
+fn fewest_spans(changed: [u16], longest: DiversionSize) -> Size {
+  var count: Size = 0, covered_to = 0
+  for address in changed {
+    if address >= covered_to {
+      count += 1
+      covered_to = address + longest
+    }
+  }
+
+  count
+}
+
+// The cheapest way to cover the first few changes. Its final span starts at change `final_from`.
+data Cover { spare_words: Int, final_from: Size }
+
+// The hardware has to have enough comparators. The time goes with comparators times changes.
+fn cheapest_spans(changed: [u16], hardware: Hardware) -> List<Span> {
+  // rows[k][n] covers the first n changes with at most k spans. A row ends where k are too few.
+  var rows: List<List<Cover>> = [[Cover { spare_words: 0, final_from: 0 }]]
+  for k in 0..hardware.comparators {
+    rows.push(with_another_span(rows[k], changed, hardware.longest_diversion))
+  }
+
+  var spans = List<Span>(), uncovered = changed.size
+  for row in reverse rows {
+    if uncovered == 0 { break }
+    from = row[uncovered].final_from
+    spans.push(Span { first: changed[from], last: changed[uncovered - 1] })
+    uncovered = from
+  }
+
+  spans.reverse()
+  spans
+}
+
+// A change at which a diversion could start. If it ends at address x, the cover costs base + x.
+data Start { from: Size, base: Int }
+
+fn with_another_span(row: [Cover], changed: [u16], longest: DiversionSize) -> List<Cover> {
+  var next: List<Cover> = [row[0]]
+
+  // The starts that are within reach, cheapest first. One that's both earlier and dearer than
+  // another can never be the best, and is dropped.
+  var starts = Deque<Start>()
+  for at, address in changed {
+    while starts.first() is some(start) and address - changed[start.from] >= longest {
+      _ = starts.pop_front()
+    }
+
+    var best = starts.first()
+      .map(start => Cover { spare_words: start.base + address, final_from: start.from })
+    if row.get(at) is some(before) {
+      if best is not some(diverted) or before.spare_words <= diverted.spare_words {
+        best = Cover { spare_words: before.spare_words, final_from: at }
+      }
+
+      base = before.spare_words - address + 1
+      while starts.last() is some(start) and start.base >= base { _ = starts.pop_back() }
+      starts.push_back(Start { from: at, base })
+    }
+
+    next.push(best else break)
+  }
+
+  next
+}
