@@ -7,6 +7,7 @@ import ./core/firmware
 import ./core/grouping
 import ./core/isa
 import ./core/machine
+import ./core/plan
 
 pub type DiversionSize = grouping.DiversionSize
 
@@ -22,6 +23,11 @@ pub type BadCorrection = firmware.BadCorrection
 
 pub type Hardware = grouping.Hardware
 pub type DoesNotFit = grouping.DoesNotFit
+
+pub type Plan = plan.Plan
+pub type PatchRegister = plan.PatchRegister
+pub type Substitution = plan.Substitution
+pub type Diversion = plan.Diversion
 
 pub type Machine = machine.Machine
 pub type Report = cpu.Report

@@ -1,0 +1,85 @@
+// Plans: what to load into the patch registers and the spare memory.
+
+import ./firmware { BadCorrection, Correction, Firmware }
+import ./grouping { DiversionSize, DoesNotFit, Hardware, Span }
+import ./isa
+
+// A fetch from this address gets this word, and takes no longer.
+pub data Substitution { address: u16, word: u16 }
+
+// A fetch from these addresses is served by spare memory, from `spare_at` on, and takes an extra
+// cycle. The program counter isn't changed, so code can't tell.
+pub data Diversion { address: u16, size: DiversionSize, spare_at: Size }
+
+// Each takes one comparator.
+pub type PatchRegister = substitute(Substitution) | divert(Diversion)
+
+PatchRegister is Shown {
+  fn text(self) -> Text {
+    match self {
+      :substitute(one) => "substitute 0x{one.word.hex(4)} at 0x{one.address.hex(4)}"
+      :divert(range) =>
+        "divert {range.size} words from 0x{range.address.hex(4)} to spare word {range.spare_at}"
+    }
+  }
+}
+
+// The registers are in order of address, and no two match the same one. A plan keeps the firmware
+// that it was made for, since its diversions hold copies of that firmware's words.
+pub type Plan {
+  pub readonly firmware: Firmware,
+  pub readonly registers: List<PatchRegister>,
+  pub readonly spare: List<u16>,
+}
+
+// Fits the corrections into the hardware, with as little spare memory as possible. A word that's
+// "corrected" to what it already was needs nothing.
+pub fn Plan.new(
+  firmware: Firmware,
+  corrections: [Correction],
+  hardware: Hardware = Hardware {},
+) -> Plan fails BadCorrection | DoesNotFit {
+  corrected = firmware.corrected(corrections)
+  spans = grouping.group(differences(firmware.words, corrected.words), hardware)
+  lay_out(firmware, spans, corrected.words)
+}
+
+fn differences(before: [u16], after: [u16]) -> List<u16> {
+  require before.size == after.size, before.size <= isa.address_count
+
+  var addresses = List<u16>()
+  for address, word in before {
+    if word != after[address] { addresses.push(u16(address)) }
+  }
+
+  addresses
+}
+
+fn lay_out(firmware: Firmware, spans: [Span], corrected: [u16]) -> Plan {
+  var registers = List<PatchRegister>(), spare = List<u16>()
+  for span in spans {
+    address = span.first
+    if span.size() == 1 {
+      registers.push(:substitute(Substitution { address, word: corrected[address] }))
+    } else {
+      registers.push(:divert(Diversion { address, size: span.size(), spare_at: spare.size }))
+      spare.extend(corrected[address..address + span.size()])
+    }
+  }
+
+  Plan { firmware, registers, spare }
+}
+
+// Returns the word that a fetch gets from each address.
+internal fn Plan.words_seen(self) -> List<u16> {
+  var words = copy @firmware.words
+  for register in @registers {
+    match register {
+      :substitute(one) => words[one.address] = one.word
+      :divert(Diversion { address, size, spare_at }) =>
+        words[address..address + size].copy_from(@spare[spare_at..spare_at + size])
+    }
+  }
+
+  words
+}
