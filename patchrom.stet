@@ -30,6 +30,7 @@ pub type Substitution = plan.Substitution
 pub type Diversion = plan.Diversion
 
 pub type Machine = machine.Machine
+pub type Refusal = machine.Refusal
 pub type Report = cpu.Report
 pub type Stop = cpu.Stop
 pub type Fault = cpu.Fault

@@ -1,7 +1,9 @@
 // The interpreter. It runs code that has been decoded ahead of time, with a slot for each address,
-// since a jump can land on any word.
+// since a jump can land on any word. The comparators' answers are worked into the slots too, so
+// patched code runs as fast as any other.
 
 import ./isa { Op, RegisterNumber, address_count, register_count }
+import ./plan { Plan }
 
 pub type Fault = illegal_instruction(u16) | outside_rom(u16) | divide_by_zero
 
@@ -9,30 +11,39 @@ pub type Fault = illegal_instruction(u16) | outside_rom(u16) | divide_by_zero
 // counted, and that the next run starts with.
 pub type Stop = halted | paused | needs_input | fault(Fault)
 
-// What one run did. Each fetch takes a cycle.
-pub data Report { stop: Stop, outputs: List<u16>, instructions: Int, cycles: Int }
-
-// The instruction that starts at an address. Its op is none if it can't be run.
-data Slot { op: Op?, a: RegisterNumber = 0, b: RegisterNumber = 0, n: u16 = 0 }
-
-// The ROM as the processor sees it.
-internal type Code { words: List<u16>, slots: List<Slot> }
-
-internal fn Code.new(take words: List<u16>) -> Code {
-  require words.size <= address_count
-
-  slots = List.filled_by(words.size, address => slot_at(words, u16(address)))
-  Code { words, slots }
+// What one run did.
+pub data Report {
+  stop: Stop,
+  outputs: List<u16>,
+  instructions: Int,
+  cycles: Int,            // One for each fetch, plus the added cycles
+  added_cycles: Int = 0,  // One for each fetch that was diverted
+  spare_words_used: Size = 0,
 }
 
-fn slot_at(words: [u16], address: u16) -> Slot {
-  require address < words.size
+// The instruction that starts at an address. Its op is none if it can't be run, and `waits` counts
+// its words that are diverted.
+data Slot { op: Op?, a: RegisterNumber = 0, b: RegisterNumber = 0, waits: u8 = 0, n: u16 = 0 }
+
+// The ROM as the processor sees it.
+internal type Code { words: List<u16>, diverted: List<Bool>, slots: List<Slot>, spare_words: Size }
+
+internal fn Code.new(plan: Plan) -> Code {
+  words = plan.words_seen()
+  diverted = plan.diverted()
+  slots = List.filled_by(words.size, address => slot_at(words, diverted, u16(address)))
+  Code { words, diverted, slots, spare_words: plan.spare.size }
+}
+
+fn slot_at(words: [u16], diverted: [Bool], address: u16) -> Slot {
+  require address < words.size, diverted.size == words.size
 
   (known, a, b) = isa.decode(words[address])
   op = known else return Slot { op: none }
-  if op.size == 1 { return Slot { op, a, b } }
+  waits = u8(diverted[address])
+  if op.size == 1 { return Slot { op, a, b, waits } }
   n = words.get(address +% 1) else return Slot { op: none }
-  Slot { op, a, b, n }
+  Slot { op, a, b, n, waits: waits + u8(diverted[address +% 1]) }
 }
 
 // Says why the slot at this address has no op.
@@ -56,7 +67,7 @@ internal fn Cpu.run(edit self, code: Code, max_instructions: Size) -> Report {
   var outputs = List<u16>(), stop = Stop.paused
 
   // Most instructions make one fetch, so only the fetches after the first are added up.
-  var instructions = 0, later_fetches = 0
+  var instructions = 0, later_fetches = 0, added_cycles = 0
   while instructions < max_instructions {
     slot = slots.get(pc) else {
       stop = :fault(:outside_rom(pc))
@@ -168,6 +179,7 @@ internal fn Cpu.run(edit self, code: Code, max_instructions: Size) -> Report {
 
         pc +%= 2
         later_fetches += 2
+        added_cycles += Int(code.diverted[address])
       }
       :jump => {
         pc = n
@@ -197,9 +209,11 @@ internal fn Cpu.run(edit self, code: Code, max_instructions: Size) -> Report {
     }
 
     instructions += 1
+    added_cycles += slot.waits
   }
 
   @pc = pc
   @registers = r
-  Report { stop, outputs, instructions, cycles: instructions + later_fetches }
+  cycles = instructions + later_fetches + added_cycles
+  Report { stop, outputs, instructions, cycles, added_cycles, spare_words_used: code.spare_words }
 }

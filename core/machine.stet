@@ -1,14 +1,37 @@
-// A chip with its firmware, which can be run a little at a time.
+// A chip with its firmware, which can be run a little at a time, and patched between runs.
 
 import ./cpu { Code, Cpu, Report }
 import ./firmware { Firmware }
+import ./grouping { Hardware }
 import ./isa { RegisterNumber }
+import ./plan { Plan }
 
-pub type Machine { code: Code, cpu: Cpu }
+pub type Refusal = other_firmware | exceeds_hardware
 
-// It starts at address 0, with 0 in every register and in all of RAM.
-pub fn Machine.new(firmware: Firmware) -> Machine {
-  Machine { code: Code(firmware.words), cpu: Cpu {} }
+Refusal is Shown {
+  fn text(self) -> Text {
+    match self {
+      :other_firmware => "the plan was made for different firmware"
+      :exceeds_hardware => "the plan needs more patch hardware than this chip has"
+    }
+  }
+}
+
+pub type Machine { pub readonly hardware: Hardware, pub readonly plan: Plan, code: Code, cpu: Cpu }
+
+// It starts unpatched at address 0, with 0 in every register and in all of RAM.
+pub fn Machine.new(firmware: Firmware, hardware: Hardware = Hardware {}) -> Machine {
+  plan = Plan.empty(firmware)
+  Machine { hardware, code: Code(plan), plan, cpu: Cpu {} }
+}
+
+// Replaces the whole patch set, from the next instruction on. The program keeps its place, its
+// registers, its RAM and its queued inputs.
+pub fn Machine.install(edit self, take plan: Plan) fails Refusal {
+  if plan.firmware != @plan.firmware { fail :other_firmware }
+  if not plan.fits(@hardware) { fail :exceeds_hardware }
+  @code = Code(plan)
+  @plan = plan
 }
 
 // Queues words for the program's `input` instructions.

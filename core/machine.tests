@@ -1,4 +1,4 @@
-import ./firmware { assemble }
+import ./firmware { Correction, assemble }
 import ./isa { Op }
 
 fn machine_with(parts: [List<u16>]) -> Machine { Machine(Firmware(assemble(parts))) }
@@ -55,4 +55,84 @@ test "an instruction at the end of a full ROM takes its second word from address
   var machine = machine_with([jump, List.filled(65_533, u16(0)), [Op.set.encode(1)[0]]])
   expect machine.run(2).stop == :paused
   expect machine.register(1) == jump[0] and machine.pc() == 1
+}
+
+fn Machine.patch(edit self, address: u16, words: [u16]) {
+  @install(Plan(@plan.firmware, [Correction { address, words }], @hardware))
+}
+
+fn chip_with(parts: [List<u16>], comparators: grouping.ComparatorCount = 1) -> Machine {
+  Machine(Firmware(assemble(parts)), Hardware { comparators })
+}
+
+test "diverted code sees its original addresses, and pays a cycle for each fetch" {
+  var machine = chip_with([List.filled(6, u16(0)), Op.output.encode(2), Op.halt.encode()])
+  machine.patch(
+    0,
+    Op.nop.encode() + Op.here.encode(1) + Op.output.encode(1) + Op.call.encode(2, n: 6),
+  )
+  expect machine.run(99) == Report {
+    stop: :halted,
+    outputs: [1, 5],
+    instructions: 5,
+    cycles: 11,
+    added_cycles: 5,
+    spare_words_used: 5,
+  }
+}
+
+test "a table is patched too, and a substitution adds no cycles" {
+  var machine =
+    chip_with([Op.read_rom.encode(1, n: 4), Op.output.encode(1), Op.jump_to.encode(0), [1, 2]])
+  machine.patch(4, [7])
+  expect machine.run(3) == Report { stop: :paused, outputs: [7], instructions: 3, cycles: 5 }
+  machine.patch(4, [8, 9])
+  expect machine.run(3) == Report {
+    stop: :paused,
+    outputs: [8],
+    instructions: 3,
+    cycles: 6,
+    added_cycles: 1,
+    spare_words_used: 2,
+  }
+}
+
+test "an instruction that straddles a diversion's edge pays only for the word inside" {
+  for (address, words) in [(0, [0x0101, 0x1020]), (2, [5, 0x0101])] {
+    var machine = chip_with([Op.nop.encode(), Op.set.encode(1), Op.nop.encode()])
+    machine.patch(u16(address), words.map(word => u16(word)))
+    _ = machine.run(1)
+    expect machine.run(1).added_cycles == 1
+  }
+}
+
+test "a patch repairs a machine that has faulted, and the empty plan undoes it" {
+  var machine = chip_with([[0xffff], Op.output.encode(0), Op.jump.encode(n: 0)])
+  expect machine.run(3).stop == :fault(:illegal_instruction(0xffff))
+  machine.patch(0, Op.input.encode(0))
+  machine.feed([42])
+  expect machine.run(3).outputs == [42]
+  machine.install(Plan.empty(machine.plan.firmware))
+  expect machine.run(3).stop == :fault(:illegal_instruction(0xffff))
+}
+
+test "a plan that's refused leaves the earlier one at work" {
+  firmware =
+    Firmware(assemble([Op.set.encode(1, n: 1), Op.output.encode(1), List.filled(9, u16(0))]))
+  hardware = Hardware { comparators: 2, spare_words: 4, longest_diversion: 3 }
+  var machine = Machine(firmware, hardware)
+  machine.patch(1, [2])
+
+  // These differ only in a word that neither plan touches.
+  other = firmware.corrected([Correction { address: 11, words: [1] }])
+  expect machine.install(Plan(other, [Correction { address: 1, words: [3] }])) fails :other_firmware
+
+  // These need too many comparators, too long a diversion and too much spare memory.
+  for (size, comparators, longest) in [(3, 3, 1), (4, 1, 4), (5, 2, 3)] {
+    fix = Correction { address: 1, words: List.filled(size, u16(3)) }
+    plan = Plan(firmware, [fix], Hardware { comparators, longest_diversion: longest })
+    expect machine.install(plan) fails :exceeds_hardware
+  }
+
+  expect machine.run(9) == Report { stop: :halted, outputs: [2], instructions: 2, cycles: 3 }
 }

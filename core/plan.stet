@@ -44,6 +44,18 @@ pub fn Plan.new(
   lay_out(firmware, spans, corrected.words)
 }
 
+// The plan that patches nothing. Installing it takes a chip back to its original firmware.
+pub fn Plan.empty(firmware: Firmware) -> Plan { Plan { firmware, registers: [], spare: [] } }
+
+// Whether a chip with this hardware has room for the plan.
+pub fn Plan.fits(self, hardware: Hardware) -> Bool {
+  @registers.size <= hardware.comparators
+    and @spare.size <= hardware.spare_words
+    and @registers.all(
+      register => register is not :divert(range) or range.size <= hardware.longest_diversion
+    )
+}
+
 fn differences(before: [u16], after: [u16]) -> List<u16> {
   require before.size == after.size, before.size <= isa.address_count
 
@@ -82,4 +94,16 @@ internal fn Plan.words_seen(self) -> List<u16> {
   }
 
   words
+}
+
+// Returns whether a fetch from each address is diverted.
+internal fn Plan.diverted(self) -> List<Bool> {
+  var diverted = List.filled(@firmware.words.size, false)
+  for register in @registers {
+    if register is :divert(range) {
+      diverted[range.address..range.address + range.size].fill(true)
+    }
+  }
+
+  diverted
 }
