@@ -1,18 +1,24 @@
 // Runs the real machine beside the plain one.
 
-import patchrom { Firmware, Machine, Op, assemble }
-import random
+import patchrom { Correction, Firmware, Hardware, Machine, Op, Plan, Report, assemble }
+import random { Rng }
 import ./plain { PlainMachine }
-import ./programs { image_size, random_code, random_word }
+import ./programs { image_size, random_address, random_code, random_image, random_word }
 
-fn expect_same_run(edit machine: Machine, edit plain: PlainMachine, max_instructions: Size) {
-  expect machine.run(max_instructions) == plain.run(max_instructions)
+fn expect_same_run(
+  edit machine: Machine,
+  edit plain: PlainMachine,
+  max_instructions: Size,
+) -> Report {
+  report = machine.run(max_instructions)
+  expect report == plain.run(max_instructions)
   expect machine.pc() == plain.pc
   for number in 0..16 {
     expect machine.register(u8(number)) == plain.registers[number]
   }
 
   for address, word in plain.ram { expect machine.ram(u16(address)) == word }
+  report
 }
 
 test "every instruction agrees with the plain machine on awkward values" {
@@ -26,7 +32,7 @@ test "every instruction agrees with the plain machine on awkward values" {
 
         var machine = Machine(Firmware(assemble([rom]))), plain = PlainMachine { rom, inputs: [9] }
         machine.feed([9])
-        expect_same_run(edit machine, edit plain, 4)
+        _ = expect_same_run(edit machine, edit plain, 4)
       }
     }
   }
@@ -34,12 +40,102 @@ test "every instruction agrees with the plain machine on awkward values" {
 
 test "random firmware agrees with the plain machine, wherever it's paused" (seed: u32) {
   var rng = random.new(seed)
-  rom = random_code(edit rng, image_size)
+  rom = random_image(edit rng)
   var machine = Machine(Firmware(assemble([rom]))), plain = PlainMachine { rom }
   for _ in 0..20 {
     inputs = List.filled_by(rng.below(3), _ => random_word(edit rng))
     machine.feed(inputs)
     plain.inputs.extend(inputs)
-    expect_same_run(edit machine, edit plain, rng.below(30))
+    _ = expect_same_run(edit machine, edit plain, rng.below(30))
   }
+}
+
+// Returns the corrections that turn one image into another.
+fn corrections_for(rom: [u16], wanted: [u16]) -> List<Correction> {
+  var corrections = List<Correction>()
+  for address, word in wanted {
+    if word != rom[address] {
+      corrections.push(Correction { address: u16(address), words: [word] })
+    }
+  }
+
+  corrections
+}
+
+// Rewrites a few stretches. One is at pc, so that the patch is felt and a stuck program moves on.
+fn rewritten(edit rng: Rng, rom: [u16], pc: Int) -> List<u16> {
+  var words = copy rom
+  for start in [pc, Int(random_address(edit rng)), Int(random_address(edit rng))] {
+    for i, word in random_code(edit rng, rng.below(7)) {
+      if start + i < image_size { words[start + i] = word }
+    }
+  }
+
+  words
+}
+
+fn random_hardware(edit rng: Rng) -> Hardware {
+  Hardware {
+    comparators: 2 + rng.below(5),
+    spare_words: 6 + rng.below(20),
+    longest_diversion: 4 + rng.below(12),
+  }
+}
+
+data Tally { installed: Int = 0, refused: Int = 0, instructions: Int = 0, added_cycles: Int = 0 }
+
+// Patches a running machine again and again. One plain machine is given the same patch registers,
+// and has to agree in everything. Another has no patches, but has its whole ROM swapped for the
+// corrected image, and has to agree in all but timing.
+fn patch_while_running(seed: Int, edit tally: Tally) {
+  var rng = random.new(seed)
+  rom = random_image(edit rng)
+  firmware = Firmware(assemble([rom]))
+  var machine = Machine(firmware, random_hardware(edit rng))
+  var patched = PlainMachine { rom }, corrected = PlainMachine { rom }
+  for _ in 0..20 {
+    wanted = rewritten(edit rng, rom, corrected.pc)
+    plan = Plan(firmware, corrections_for(rom, wanted), random_hardware(edit rng)) catch _ {
+      continue
+    }
+
+    {
+      machine.install(plan)
+      (patched.patches, patched.spare, corrected.rom) = (plan.registers, plan.spare, wanted)
+      tally.installed += 1
+    } catch :exceeds_hardware {
+      tally.refused += 1
+    }
+
+    expect patched.patches.size <= machine.hardware.comparators
+    expect patched.spare.size <= machine.hardware.spare_words
+
+    inputs = [random_word(edit rng), random_address(edit rng)]
+    machine.feed(inputs)
+    patched.inputs.extend(inputs)
+    corrected.inputs.extend(inputs)
+
+    max_instructions = rng.below(30)
+    report = expect_same_run(edit machine, edit patched, max_instructions)
+    cycles = report.cycles - report.added_cycles
+    expect corrected.run(max_instructions)
+      == Report { ..report, cycles, added_cycles: 0, spare_words_used: 0 }
+
+    expect corrected.pc == patched.pc and corrected.registers == patched.registers
+    expect corrected.ram == patched.ram
+    tally.instructions += report.instructions
+    tally.added_cycles += report.added_cycles
+  }
+}
+
+test "patched firmware computes what the corrected image would" (seed: u32) {
+  var tally = Tally {}
+  patch_while_running(seed, edit tally)
+}
+
+test "those random runs reach installs, refusals and diverted code" {
+  var tally = Tally {}
+  for seed in 0..200 { patch_while_running(seed, edit tally) }
+  expect tally.installed > 500 and tally.refused > 500
+  expect tally.instructions > 5000 and tally.added_cycles > 2000
 }

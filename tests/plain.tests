@@ -1,41 +1,59 @@
-// A slow and obvious processor to compare the real one with. It decodes each word as it comes to
-// it, works in Ints, and calls none of the package's functions.
+// A slow and obvious processor to compare the real one with. It tries each fetch against each patch
+// register, works in Ints, and calls none of the package's functions.
 
-import patchrom { Report, Stop }
+import patchrom { PatchRegister, Report, Stop }
 
 pub data PlainMachine {
   rom: List<u16>,
+  patches: List<PatchRegister> = [],
+  spare: List<u16> = [],
   pc: Int = 0,
   registers: [Int; 16] = [0; 16],
   ram: Map<Int, Int> = Map(),
   inputs: List<u16> = [],
 }
 
+type Source = rom | substitution | spare
+
 fn wrap(n: Int) -> Int { n.floor_mod(65_536) }
 
 pub fn PlainMachine.run(edit self, max_instructions: Size) -> Report {
   var report = Report { stop: :paused, outputs: [], instructions: 0, cycles: 0 }
+  report.spare_words_used = @spare.size
   for _ in 0..max_instructions {
-    var fetched = List<Int>()
+    var fetched = List<Source>()
     @step(edit fetched, edit report.outputs) catch stop {
       report.stop = stop
       break
     }
 
     report.instructions += 1
-    report.cycles += fetched.size
+    report.cycles += fetched.sum(source => if source == :spare { 2 } else { 1 })
+    report.added_cycles += fetched.count(source => source == :spare)
   }
 
   report
 }
 
-fn PlainMachine.fetch(self, address: Int, edit fetched: List<Int>) -> Int fails Stop {
+fn PlainMachine.fetch(self, address: Int, edit fetched: List<Source>) -> Int fails Stop {
   if address >= @rom.size { fail :fault(:outside_rom(u16(address))) }
-  fetched.push(address)
+  for patch in @patches {
+    if patch is :substitute(one) and one.address == address {
+      fetched.push(:substitution)
+      return one.word
+    }
+
+    if patch is :divert(range) and 0 <= address - range.address < range.size {
+      fetched.push(:spare)
+      return @spare[range.spare_at + address - range.address]
+    }
+  }
+
+  fetched.push(:rom)
   @rom[address]
 }
 
-fn PlainMachine.step(edit self, edit fetched: List<Int>, edit outputs: List<u16>) fails Stop {
+fn PlainMachine.step(edit self, edit fetched: List<Source>, edit outputs: List<u16>) fails Stop {
   word = @fetch(@pc, edit fetched)
   opcode = word / 256
   if opcode > 0x1a { fail :fault(:illegal_instruction(u16(word))) }
