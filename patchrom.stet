@@ -37,3 +37,21 @@ pub type Fault = cpu.Fault
 
 // Returns the bytes of an image that has these instructions and tables, one after another.
 pub fn assemble(parts: [List<u16>]) -> List<u8> { firmware.assemble(parts) }
+
+// Plans the corrections, installs them in a new machine and runs it. To see the plan, or to patch a
+// machine that's already running, use Plan and Machine.
+pub fn run(
+  image: [u8],
+  corrections: [Correction],
+  inputs: [u16],
+  max_instructions: Size,
+  hardware: Hardware = Hardware {},
+) -> Report fails BadImage | BadCorrection | DoesNotFit {
+  original = Firmware(image)
+  patches = Plan(original, corrections, hardware)
+  var chip = Machine(original, hardware)
+  chip.install(patches) catch refusal { panic("a chip refused its own plan: {refusal}") }
+
+  chip.feed(inputs)
+  chip.run(max_instructions)
+}

@@ -1,0 +1,44 @@
+// Sends each input plus 1, which should have been plus 10.
+fn image() -> List<u8> {
+  assemble([
+    Op.input.encode(1),
+    Op.add_n.encode(1, 1, 1),
+    Op.output.encode(1),
+    Op.jump.encode(n: 0),
+  ])
+}
+
+fn fix(address: u16, words: [u16]) -> Correction { Correction { address, words } }
+
+expect run(image(), [], [5, 6], 99).outputs == [6, 7]
+expect run(image(), [fix(2, [10])], [5, 6], 99).outputs == [15, 16]
+expect run([], [], [], 1).stop == :fault(:outside_rom(0))
+expect run(image(), [], [5], 0).stop == :paused
+
+fn message(bytes: [u8], corrections: [Correction], hardware: Hardware = Hardware {}) -> Text {
+  _ = run(bytes, corrections, [], 0, hardware) catch e { return "{e}" }
+  "accepted"
+}
+
+test "a refusal says what's wrong" {
+  expect message([1, 2, 3], []) == "an image of 3 bytes ends partway through a word"
+  expect message(List.filled(131_074, u8(0)), [])
+    == "an image of 131074 bytes doesn't fit in 65536 words of ROM"
+  expect message(image(), [fix(6, [0])]) == "the correction at index 0 goes past the image's end"
+  expect message(image(), [fix(2, [0]), fix(2, [9])])
+    == "two corrections give different words for address 0x0002"
+  expect message(image(), [fix(2, [0])], Hardware { comparators: 0 })
+    == "the corrections need 1 comparator"
+  expect message(image(), [fix(2, [0, 0])], Hardware { comparators: 1, spare_words: 1 })
+    == "the corrections need 2 words of spare memory"
+}
+
+test "no input makes it panic" (
+  words: List<u16>,
+  corrections: List<Correction>,
+  inputs: List<u16>,
+  hardware: Hardware,
+) {
+  report = run(assemble([words]), corrections, inputs, 100, hardware) catch _ { return }
+  expect report.spare_words_used <= hardware.spare_words and report.instructions <= 100
+}
