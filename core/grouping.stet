@@ -38,6 +38,12 @@ internal fn Span.spare_words(self) -> Size {
 // Returns the spans, in order, that cover these addresses with the least spare memory. The
 // addresses have to be in rising order.
 internal fn group(changed: [u16], hardware: Hardware) -> List<Span> fails DoesNotFit {
+  claim if succeeds {
+    result.size <= hardware.comparators
+      and result.sum(span => span.spare_words()) <= hardware.spare_words
+      and every span in result { span.size() <= hardware.longest_diversion }
+  }
+
   comparators = fewest_spans(changed, hardware.longest_diversion)
   if comparators > hardware.comparators { fail :needs_comparators(comparators) }
   spans = cheapest_spans(changed, hardware)
@@ -64,14 +70,23 @@ data Cover { spare_words: Int, final_from: Size }
 
 // The hardware has to have enough comparators. The time goes with comparators times changes.
 fn cheapest_spans(changed: [u16], hardware: Hardware) -> List<Span> {
+  claim result.size <= hardware.comparators
+  claim every span in result { span.size() <= hardware.longest_diversion }
+
   // rows[k][n] covers the first n changes with at most k spans. A row ends where k are too few.
   var rows: List<List<Cover>> = [[Cover { spare_words: 0, final_from: 0 }]]
   for k in 0..hardware.comparators {
+    invariant rows.size == k + 1 and rows[0].size == 1
+    invariant every row in rows { has_short_spans(row, changed, hardware.longest_diversion) }
+
     rows.push(with_another_span(rows[k], changed, hardware.longest_diversion))
   }
 
   var spans = List<Span>(), uncovered = changed.size
-  for row in reverse rows {
+  for k, row in reverse rows {
+    invariant spans.size <= min(rows.size - k, hardware.comparators)
+    invariant every span in spans { span.size() <= hardware.longest_diversion }
+
     if uncovered == 0 { break }
     from = row[uncovered].final_from
     spans.push(Span { first: changed[from], last: changed[uncovered - 1] })
@@ -86,12 +101,16 @@ fn cheapest_spans(changed: [u16], hardware: Hardware) -> List<Span> {
 data Start { from: Size, base: Int }
 
 fn with_another_span(row: [Cover], changed: [u16], longest: DiversionSize) -> List<Cover> {
+  claim has_short_spans(result, changed, longest)
+
   var next: List<Cover> = [row[0]]
 
   // The starts that are within reach, cheapest first. One that's both earlier and dearer than
   // another can never be the best, and is dropped.
   var starts = Deque<Start>()
   for at, address in changed {
+    invariant next.size == at + 1 and has_short_spans(next, changed, longest)
+
     while starts.first() is some(start) and address - changed[start.from] >= longest {
       _ = starts.pop_front()
     }
@@ -112,4 +131,10 @@ fn with_another_span(row: [Cover], changed: [u16], longest: DiversionSize) -> Li
   }
 
   next
+}
+
+spec fn has_short_spans(row: [Cover], changed: [u16], longest: Int) -> Bool {
+  row.size <= changed.size + 1 and every n in 1..row.size {
+    row[n].final_from < changed.size and changed[n - 1] - changed[row[n].final_from] < longest
+  }
 }

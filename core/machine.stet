@@ -18,6 +18,10 @@ Refusal is Shown {
 }
 
 pub type Machine { pub readonly hardware: Hardware, pub readonly plan: Plan, code: Code, cpu: Cpu }
+  claim @plan.stays_within(@hardware)
+
+  // What runs is always one whole plan, and never a mixture of two.
+  claim @code == Code(@plan)
 
 // It starts unpatched at address 0, with 0 in every register and in all of RAM.
 pub fn Machine.new(firmware: Firmware, hardware: Hardware = Hardware {}) -> Machine {
@@ -28,6 +32,10 @@ pub fn Machine.new(firmware: Firmware, hardware: Hardware = Hardware {}) -> Mach
 // Replaces the whole patch set, from the next instruction on. The program keeps its place, its
 // registers, its RAM and its queued inputs.
 pub fn Machine.install(edit self, take plan: Plan) fails Refusal {
+  claim succeeds == (old plan.firmware == old @plan.firmware and (old plan).stays_within(@hardware))
+  claim if fails { identical(self, old self) } else { @plan == old plan }
+  claim identical(@cpu, old @cpu) and @hardware == old @hardware
+
   if plan.firmware != @plan.firmware { fail :other_firmware }
   if not plan.fits(@hardware) { fail :exceeds_hardware }
   @code = Code(plan)
@@ -41,6 +49,8 @@ pub fn Machine.feed(edit self, inputs: [u16]) {
 
 // Carries on until the program halts, faults, needs input or has run this many more instructions.
 pub fn Machine.run(edit self, max_instructions: Size) -> Report {
+  claim @plan == old @plan
+
   @cpu.run(@code, max_instructions)
 }
 

@@ -39,6 +39,10 @@ pub fn Plan.new(
   corrections: [Correction],
   hardware: Hardware = Hardware {},
 ) -> Plan fails BadCorrection | DoesNotFit {
+  claim if succeeds {
+    result.stays_within(hardware) and result.firmware == firmware
+  }
+
   corrected = firmware.corrected(corrections)
   spans = grouping.group(differences(firmware.words, corrected.words), hardware)
   lay_out(firmware, spans, corrected.words)
@@ -49,6 +53,8 @@ pub fn Plan.empty(firmware: Firmware) -> Plan { Plan { firmware, registers: [], 
 
 // Whether a chip with this hardware has room for the plan.
 pub fn Plan.fits(self, hardware: Hardware) -> Bool {
+  claim result == @stays_within(hardware)
+
   @registers.size <= hardware.comparators
     and @spare.size <= hardware.spare_words
     and @registers.all(
@@ -68,6 +74,12 @@ fn differences(before: [u16], after: [u16]) -> List<u16> {
 }
 
 fn lay_out(firmware: Firmware, spans: [Span], corrected: [u16]) -> Plan {
+  claim result.firmware == firmware and result.registers.size == spans.size
+  claim result.spare.size == spans.sum(span => span.spare_words())
+  claim every i, register in result.registers {
+    if register is :divert(range) { range.size == spans[i].size() }
+  }
+
   var registers = List<PatchRegister>(), spare = List<u16>()
   for span in spans {
     address = span.first
@@ -106,4 +118,12 @@ internal fn Plan.diverted(self) -> List<Bool> {
   }
 
   diverted
+}
+
+pub spec fn Plan.stays_within(self, hardware: Hardware) -> Bool {
+  @registers.size <= hardware.comparators
+    and @spare.size <= hardware.spare_words
+    and every register in @registers {
+      if register is :divert(range) { range.size <= hardware.longest_diversion }
+    }
 }
