@@ -38,6 +38,8 @@ internal fn Span.spare_words(self) -> Size {
 // Returns the spans, in order, that cover these addresses with the least spare memory. The
 // addresses have to be in rising order.
 internal fn group(changed: [u16], hardware: Hardware) -> List<Span> fails DoesNotFit {
+  proved require changed.is_sorted()
+  claim if succeeds { all_covered(changed, result) }
   claim if succeeds {
     result.size <= hardware.comparators
       and result.sum(span => span.spare_words()) <= hardware.spare_words
@@ -70,6 +72,8 @@ data Cover { spare_words: Int, final_from: Size }
 
 // The hardware has to have enough comparators. The time goes with comparators times changes.
 fn cheapest_spans(changed: [u16], hardware: Hardware) -> List<Span> {
+  proved require changed.is_sorted()
+  claim all_covered(changed, result)
   claim result.size <= hardware.comparators
   claim every span in result { span.size() <= hardware.longest_diversion }
 
@@ -84,6 +88,11 @@ fn cheapest_spans(changed: [u16], hardware: Hardware) -> List<Span> {
 
   var spans = List<Span>(), uncovered = changed.size
   for k, row in reverse rows {
+    invariant 0 <= uncovered <= changed.size and (k > 0 or uncovered == 0)
+    invariant every i in uncovered..changed.size {
+      any span in spans { span.covers(changed[i]) }
+    }
+
     invariant spans.size <= min(rows.size - k, hardware.comparators)
     invariant every span in spans { span.size() <= hardware.longest_diversion }
 
@@ -131,6 +140,14 @@ fn with_another_span(row: [Cover], changed: [u16], longest: DiversionSize) -> Li
   }
 
   next
+}
+
+internal spec fn Span.covers(self, address: Int) -> Bool { @first <= address <= @last }
+
+internal spec fn all_covered(changed: [u16], spans: [Span]) -> Bool {
+  every address in changed {
+    any span in spans { span.covers(address) }
+  }
 }
 
 spec fn has_short_spans(row: [Cover], changed: [u16], longest: Int) -> Bool {

@@ -1,6 +1,6 @@
 // Plans: what to load into the patch registers and the spare memory.
 
-import ./firmware { BadCorrection, Correction, Firmware }
+import ./firmware { BadCorrection, Correction, Firmware, is_corrected }
 import ./grouping { DiversionSize, DoesNotFit, Hardware, Span }
 import ./isa
 
@@ -31,6 +31,7 @@ pub type Plan {
   pub readonly registers: List<PatchRegister>,
   pub readonly spare: List<u16>,
 }
+  claim every register in @registers { register.is_in_bounds(@firmware.words.size, @spare.size) }
 
 // Fits the corrections into the hardware, with as little spare memory as possible. A word that's
 // "corrected" to what it already was needs nothing.
@@ -40,12 +41,18 @@ pub fn Plan.new(
   hardware: Hardware = Hardware {},
 ) -> Plan fails BadCorrection | DoesNotFit {
   claim if succeeds {
+    is_corrected(firmware.words, corrections, result.words_seen())
+  }
+
+  claim if succeeds {
     result.stays_within(hardware) and result.firmware == firmware
   }
 
   corrected = firmware.corrected(corrections)
   spans = grouping.group(differences(firmware.words, corrected.words), hardware)
-  lay_out(firmware, spans, corrected.words)
+  plan = lay_out(firmware, spans, corrected.words)
+  prove plan.words_seen() == corrected.words
+  plan
 }
 
 // The plan that patches nothing. Installing it takes a chip back to its original firmware.
@@ -64,6 +71,8 @@ pub fn Plan.fits(self, hardware: Hardware) -> Bool {
 
 fn differences(before: [u16], after: [u16]) -> List<u16> {
   require before.size == after.size, before.size <= isa.address_count
+  claim result.is_sorted()
+  claim every address, word in before { word == after[address] or result.has(u16(address)) }
 
   var addresses = List<u16>()
   for address, word in before {
@@ -74,11 +83,18 @@ fn differences(before: [u16], after: [u16]) -> List<u16> {
 }
 
 fn lay_out(firmware: Firmware, spans: [Span], corrected: [u16]) -> Plan {
+  require corrected.size == firmware.words.size
   claim result.firmware == firmware and result.registers.size == spans.size
   claim result.spare.size == spans.sum(span => span.spare_words())
   claim every i, register in result.registers {
     if register is :divert(range) { range.size == spans[i].size() }
   }
+
+  claim every i, span in spans {
+    result.registers[i].first() == span.first and result.registers[i].last() == span.last
+  }
+
+  claim every register in result.registers { register.agrees_with(corrected, result.spare) }
 
   var registers = List<PatchRegister>(), spare = List<u16>()
   for span in spans {
@@ -96,8 +112,15 @@ fn lay_out(firmware: Firmware, spans: [Span], corrected: [u16]) -> Plan {
 
 // Returns the word that a fetch gets from each address.
 internal fn Plan.words_seen(self) -> List<u16> {
+  claim never panics
+  claim result.size == @firmware.words.size
+  claim every address, word in result { @may_serve(@registers, address, word) }
+
   var words = copy @firmware.words
-  for register in @registers {
+  for at, register in @registers {
+    invariant words.size == @firmware.words.size
+    invariant every address, word in words { @may_serve(@registers[..at], address, word) }
+
     match register {
       :substitute(one) => words[one.address] = one.word
       :divert(Diversion { address, size, spare_at }) =>
@@ -126,4 +149,48 @@ pub spec fn Plan.stays_within(self, hardware: Hardware) -> Bool {
     and every register in @registers {
       if register is :divert(range) { range.size <= hardware.longest_diversion }
     }
+}
+
+spec fn PatchRegister.first(self) -> Int {
+  match self {
+    :substitute(one) => one.address
+    :divert(range) => range.address
+  }
+}
+
+spec fn PatchRegister.last(self) -> Int {
+  match self {
+    :substitute(one) => one.address
+    :divert(range) => Int(range.address) + range.size - 1
+  }
+}
+
+spec fn PatchRegister.is_in_bounds(self, rom_size: Int, spare_size: Int) -> Bool {
+  @last() < rom_size and if self is :divert(range) { range.spare_at + range.size <= spare_size }
+}
+
+spec fn PatchRegister.matches(self, address: Int) -> Bool { @first() <= address <= @last() }
+
+spec fn PatchRegister.word_at(self, address: Int, spare: [u16]) -> u16? {
+  match self {
+    :substitute(one) => one.word
+    :divert(range) => spare.get(range.spare_at + address - range.address)
+  }
+}
+
+spec fn PatchRegister.agrees_with(self, image: [u16], spare: [u16]) -> Bool {
+  every address, word in image {
+    if @matches(address) { @word_at(address, spare) == word }
+  }
+}
+
+// A fetch is served by a register that matches it, or by the ROM if none does.
+spec fn Plan.may_serve(self, registers: [PatchRegister], address: Int, word: u16) -> Bool {
+  if any register in registers { register.matches(address) } {
+    any register in registers {
+      register.matches(address) and register.word_at(address, @spare) == word
+    }
+  } else {
+    @firmware.words.get(address) == word
+  }
 }
