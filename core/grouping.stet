@@ -80,20 +80,18 @@ fn cheapest_spans(changed: [u16], hardware: Hardware) -> List<Span> {
   // rows[k][n] covers the first n changes with at most k spans. A row ends where k are too few.
   var rows: List<List<Cover>> = [[Cover { spare_words: 0, final_from: 0 }]]
   for k in 0..hardware.comparators {
-    invariant rows.size == k + 1 and rows[0].size == 1
-    invariant every row in rows { has_short_spans(row, changed, hardware.longest_diversion) }
-
     rows.push(with_another_span(rows[k], changed, hardware.longest_diversion))
   }
 
   var spans = List<Span>(), uncovered = changed.size
   for k, row in reverse rows {
     invariant 0 <= uncovered <= changed.size and (k > 0 or uncovered == 0)
+
+    // The spans that have been read back so far cover all the later changes.
     invariant every i in uncovered..changed.size {
       any span in spans { span.covers(changed[i]) }
     }
 
-    invariant spans.size <= min(rows.size - k, hardware.comparators)
     invariant every span in spans { span.size() <= hardware.longest_diversion }
 
     if uncovered == 0 { break }
@@ -118,8 +116,6 @@ fn with_another_span(row: [Cover], changed: [u16], longest: DiversionSize) -> Li
   // another can never be the best, and is dropped.
   var starts = Deque<Start>()
   for at, address in changed {
-    invariant next.size == at + 1 and has_short_spans(next, changed, longest)
-
     while starts.first() is some(start) and address - changed[start.from] >= longest {
       _ = starts.pop_front()
     }

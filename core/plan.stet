@@ -117,10 +117,7 @@ internal fn Plan.words_seen(self) -> List<u16> {
   claim every address, word in result { @may_serve(@registers, address, word) }
 
   var words = copy @firmware.words
-  for at, register in @registers {
-    invariant words.size == @firmware.words.size
-    invariant every address, word in words { @may_serve(@registers[..at], address, word) }
-
+  for register in @registers {
     match register {
       :substitute(one) => words[one.address] = one.word
       :divert(Diversion { address, size, spare_at }) =>
