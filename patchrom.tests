@@ -28,9 +28,12 @@ test "a refusal says what's wrong" {
   expect message(image(), [fix(2, [0]), fix(2, [9])])
     == "two corrections give different words for address 0x0002"
   expect message(image(), [fix(2, [0])], Hardware { comparators: 0 })
-    == "the corrections need 1 comparator"
+    == "the corrections need at least 1 comparator"
   expect message(image(), [fix(2, [0, 0])], Hardware { comparators: 1, spare_words: 1 })
     == "the corrections need 2 words of spare memory"
+
+  expect "{Refusal.other_firmware}" == "the plan was made for different firmware"
+  expect "{Refusal.exceeds_hardware}" == "the plan needs more patch hardware than this chip has"
 }
 
 test "no input makes it panic" (

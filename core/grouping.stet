@@ -13,14 +13,15 @@ pub data Hardware {
   longest_diversion: DiversionSize = 32,
 }
 
-// Each case has the least that would do, if the rest of the hardware stayed as it is.
+// `needs_comparators` has the fewest that would do with unlimited spare memory, and
+// `needs_spare_words` has the least that would do with the comparators that there are.
 pub type DoesNotFit = needs_comparators(Size) | needs_spare_words(Size)
 
 DoesNotFit is Shown {
   fn text(self) -> Text {
     match self {
       :needs_comparators(count) =>
-        "the corrections need {count.with_noun("comparator", "comparators")}"
+        "the corrections need at least {count.with_noun("comparator", "comparators")}"
       :needs_spare_words(count) => "the corrections need {count} words of spare memory"
     }
   }

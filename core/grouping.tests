@@ -52,6 +52,7 @@ fn expect_best(changed: [u16], hardware: Hardware) {
   spans = group(changed, hardware)
   sizes = spans.map(span => Int(span.last) - span.first + 1)
   expect spans.size <= hardware.comparators
+  for i in 1..spans.size { expect spans[i - 1].last < spans[i].first }
   expect sizes.all(size => size <= hardware.longest_diversion)
   expect sizes.filter(size => size > 1).sum() == least
   for address in changed {
