@@ -17,3 +17,16 @@
 4. Corrections that can be made to fit are never turned away, and no spare memory is wasted on them.
 5. A plan never goes into a chip that has different firmware.
 6. The outputs, spare memory and added cycles that I'm told of are exact, however often I pause.
+
+## Other rules
+- Corrections may come in any order, and may overlap where they agree. If two disagree, or one goes
+  past the image's end, all of them are refused.
+- A word that's "corrected" to what it already was needs no comparator.
+- Patch sets don't add up. To keep earlier corrections, include them in the new plan.
+- A plan that was made for other hardware is accepted if it fits this chip.
+- An instruction that halts, faults or waits for input has no effect and takes no cycles. The next run
+  tries it again, so a patch can revive a machine that has stopped.
+- A run that reaches its limit of instructions is `paused`, even if the next one would halt.
+- A program can't read the cycle count, so timing can't change what it computes.
+- A caller's own mistakes panic: a number outside a `Hardware` field's range, a register above 15, or
+  an `n` for a one-word instruction. Check numbers from outside with `ComparatorCount.of` and the like.

@@ -9,26 +9,25 @@ import ./core/isa
 import ./core/machine
 import ./core/plan
 
-pub type DiversionSize = grouping.DiversionSize
-
-pub type ComparatorCount = grouping.ComparatorCount
-
-pub type RegisterNumber = isa.RegisterNumber
-
+// Firmware, and what's wrong with it
 pub type Op = isa.Op
+pub type RegisterNumber = isa.RegisterNumber
 pub type Firmware = firmware.Firmware
 pub type BadImage = firmware.BadImage
 pub type Correction = firmware.Correction
 pub type BadCorrection = firmware.BadCorrection
 
+// Fitting corrections into a chip
 pub type Hardware = grouping.Hardware
+pub type ComparatorCount = grouping.ComparatorCount
+pub type DiversionSize = grouping.DiversionSize
 pub type DoesNotFit = grouping.DoesNotFit
-
 pub type Plan = plan.Plan
 pub type PatchRegister = plan.PatchRegister
 pub type Substitution = plan.Substitution
 pub type Diversion = plan.Diversion
 
+// Running it
 pub type Machine = machine.Machine
 pub type Refusal = machine.Refusal
 pub type Report = cpu.Report
