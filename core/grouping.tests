@@ -31,13 +31,37 @@ fn every_way(changed: [u16], longest: Int) -> List<(Int, Int)> {
   ways
 }
 
+// The same, but it only keeps the cheapest way for each number of comparators, so it can take on
+// many more changes.
+fn cheapest_ways(changed: [u16], longest: Int) -> List<(Int, Int)> {
+  // least[n] maps a number of comparators to the least spare memory for the first n changes.
+  var least = List.filled(changed.size + 1, Map<Int, Int>())
+  least[0][0] = 0
+  for first in 0..changed.size {
+    for last in first..changed.size {
+      size = Int(changed[last]) - changed[first] + 1
+      if size > longest { break }
+      for comparators, spare in copy least[first] {
+        total = spare + if last == first { 0 } else { size }
+        edit best = least[last + 1].get_or_insert(comparators + 1, total)
+        best = min(best, total)
+      }
+    }
+  }
+
+  least[changed.size].map((comparators, spare) => (comparators, spare))
+}
+
 fn refusal(changed: [u16], hardware: Hardware) -> DoesNotFit? {
   _ = group(changed, hardware) catch reason { return reason }
   none
 }
 
 fn expect_best(changed: [u16], hardware: Hardware) {
-  ways = every_way(changed, hardware.longest_diversion)
+  expect_best_of(every_way(changed, hardware.longest_diversion), changed, hardware)
+}
+
+fn expect_best_of(ways: [(Int, Int)], changed: [u16], hardware: Hardware) {
   least = ways.filter(way => way.0 <= hardware.comparators).map(way => way.1).min() else {
     fewest = ways.map(way => way.0).min() else panic("each change can have its own group")
     expect refusal(changed, hardware) == :needs_comparators(fewest)
@@ -87,4 +111,27 @@ test "no grouping of scattered changes does better" (seed: u32) {
     spare_words: rng.below(60),
     longest_diversion: 1 + rng.below(40),
   })
+}
+
+test "every comparator of the largest chip is put to use" {
+  changed = List.filled_by(33, i => u16(2 * i))
+  hardware = Hardware { comparators: 32, spare_words: 0 }
+  expect spans_of(changed[..32], hardware) == changed[..32].map(address => (address, address))
+  expect spans_of(changed, hardware) fails :needs_spare_words(3)
+}
+
+test "no grouping of many changes does better, with any number of comparators" (seed: u32) {
+  var rng = random.new(seed), changed = List<u16>(), address = rng.below(60_000)
+  widest_gap = 1 + rng.below(60)
+  for _ in 0..20 + rng.below(40) {
+    address += 1 + rng.below(1 + rng.below(widest_gap))
+    changed.push(u16(address))
+  }
+
+  longest_diversion = 1 + rng.below(1 + rng.below(256))
+  ways = cheapest_ways(changed, longest_diversion)
+  for comparators in 0..=32 {
+    hardware = Hardware { comparators, spare_words: rng.below(1000), longest_diversion }
+    expect_best_of(ways, changed, hardware)
+  }
 }
