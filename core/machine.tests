@@ -136,3 +136,46 @@ test "a plan that's refused leaves the earlier one at work" {
 
   expect machine.run(9) == Report { stop: :halted, outputs: [2], instructions: 2, cycles: 3 }
 }
+
+test "every input is read in order, however many are waiting" {
+  var machine = machine_with([Op.input.encode(1), Op.output.encode(1), Op.jump.encode(n: 0)])
+  inputs = List.filled_by(70_000, i => u16(i % 65_521))
+  machine.feed(inputs[..1000])
+  first = machine.run(300)
+  machine.feed(inputs[1000..])
+  expect first.outputs + machine.run(1_000_000).outputs == inputs
+}
+
+test "a long run counts every added cycle, whether it's whole or in pieces" {
+  var whole = chip_with([[0, 0, 0]])
+  whole.patch(0, Op.nop.encode() + Op.jump.encode(n: 0))
+  var in_pieces = copy whole
+
+  // The jump's second word was 0 already, so each pass has two diverted fetches and one from ROM.
+  expect whole.run(200_000) == Report {
+    stop: :paused,
+    outputs: [],
+    instructions: 200_000,
+    cycles: 500_000,
+    added_cycles: 200_000,
+    spare_words_used: 2,
+  }
+
+  var cycles = 0, added_cycles = 0
+  for size in [1, 999, 0, 1001, 65_536, 132_463] {
+    report = in_pieces.run(size)
+    cycles += report.cycles
+    added_cycles += report.added_cycles
+  }
+
+  expect cycles == 500_000 and added_cycles == 200_000
+}
+
+test "a second word that wraps round to a diverted address 0 costs a cycle" {
+  jump = Op.jump.encode(n: 0xffff)
+  var machine = chip_with([List.filled(65_535, u16(0)), [Op.set.encode(1)[0]]])
+  machine.patch(0, jump)
+  expect machine.run(1).added_cycles == 2
+  expect machine.run(1).added_cycles == 1
+  expect machine.register(1) == jump[0]
+}

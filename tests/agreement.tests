@@ -139,3 +139,38 @@ test "those random runs reach installs, refusals and diverted code" {
   expect tally.installed > 500 and tally.refused > 500
   expect tally.instructions > 5000 and tally.added_cycles > 2000
 }
+
+// Instructions that carry straight on. Some read the word at the address in register 2.
+fn straight_code(edit rng: Rng, size: Size) -> List<u16> {
+  choices = [
+    Op.here.encode(2),
+    Op.output.encode(1),
+    Op.add_n.encode(1, 1, n: 0x0100),
+    Op.read_rom.encode(1, 2, n: 0x0100),
+    Op.read_rom.encode(1, 2, n: 0x0101),
+  ]
+
+  var words = List<u16>()
+  while words.size < size { words.extend(choices[rng.below(choices.size)]) }
+  words.truncate(size)
+  words
+}
+
+test "patches all over a full ROM agree with the plain machine, in a run through all of it" {
+  var rng = random.new(1)
+  rom = straight_code(edit rng, 65_536)
+  corrections = [0, 0x3ff0, 0x7ff0, 0x9000, 0xc000, 0xffe0].map(address => Correction {
+    address: u16(address),
+    words: straight_code(edit rng, 32),
+  })
+
+  firmware = Firmware(assemble([rom]))
+  hardware = Hardware { comparators: 8, spare_words: 192 }
+  plan = Plan(firmware, corrections, hardware)
+  var machine = Machine(firmware, hardware)
+  machine.install(plan)
+
+  var plain = PlainMachine { rom, patches: plan.registers, spare: plan.spare }
+  report = expect_same_run(edit machine, edit plain, 50_000)
+  expect report.stop == :paused and report.cycles > 65_536 and report.added_cycles > 192
+}
