@@ -39,8 +39,8 @@ internal fn Span.spare_words(self) -> Size {
 // Returns the spans, in order, that cover these addresses with the least spare memory. The
 // addresses have to be in rising order.
 internal fn group(changed: [u16], hardware: Hardware) -> List<Span> fails DoesNotFit {
-  proved require changed.is_sorted()
-  claim if succeeds { all_covered(changed, result) }
+  proved require is_rising(changed)
+  claim if succeeds { all_covered(changed, result) and are_in_order(result) }
   claim if succeeds {
     result.size <= hardware.comparators
       and result.sum(span => span.spare_words()) <= hardware.spare_words
@@ -73,8 +73,8 @@ data Cover { spare_words: Int, final_from: Size }
 
 // The hardware has to have enough comparators. The time goes with comparators times changes.
 fn cheapest_spans(changed: [u16], hardware: Hardware) -> List<Span> {
-  proved require changed.is_sorted()
-  claim all_covered(changed, result)
+  proved require is_rising(changed)
+  claim all_covered(changed, result) and are_in_order(result)
   claim result.size <= hardware.comparators
   claim every span in result { span.size() <= hardware.longest_diversion }
 
@@ -94,6 +94,10 @@ fn cheapest_spans(changed: [u16], hardware: Hardware) -> List<Span> {
     }
 
     invariant every span in spans { span.size() <= hardware.longest_diversion }
+    invariant every span in spans { uncovered == 0 or changed[uncovered - 1] < span.first }
+    invariant every j in 0..spans.size {
+      every i in 0..j { spans[j].last < spans[i].first }
+    }
 
     if uncovered == 0 { break }
     from = row[uncovered].final_from
@@ -117,7 +121,12 @@ fn with_another_span(row: [Cover], changed: [u16], longest: DiversionSize) -> Li
   // another can never be the best, and is dropped.
   var starts = Deque<Start>()
   for at, address in changed {
+    invariant next.size == at + 1 and has_short_spans(next, changed, longest)
+    invariant every start in starts { start.from < at }
+
     while starts.first() is some(start) and address - changed[start.from] >= longest {
+      invariant every kept in starts { kept.from < at }
+
       _ = starts.pop_front()
     }
 
@@ -129,7 +138,12 @@ fn with_another_span(row: [Cover], changed: [u16], longest: DiversionSize) -> Li
       }
 
       base = before.spare_words - address + 1
-      while starts.last() is some(start) and start.base >= base { _ = starts.pop_back() }
+      while starts.last() is some(start) and start.base >= base {
+        invariant every kept in starts { kept.from < at }
+
+        _ = starts.pop_back()
+      }
+
       starts.push_back(Start { from: at, base })
     }
 
@@ -137,6 +151,18 @@ fn with_another_span(row: [Cover], changed: [u16], longest: DiversionSize) -> Li
   }
 
   next
+}
+
+internal spec fn is_rising(addresses: [u16]) -> Bool {
+  every j in 0..addresses.size {
+    every i in 0..j { addresses[i] < addresses[j] }
+  }
+}
+
+internal spec fn are_in_order(spans: [Span]) -> Bool {
+  every j in 0..spans.size {
+    every i in 0..j { spans[i].last < spans[j].first }
+  }
 }
 
 internal spec fn Span.covers(self, address: Int) -> Bool { @first <= address <= @last }
@@ -149,6 +175,6 @@ internal spec fn all_covered(changed: [u16], spans: [Span]) -> Bool {
 
 spec fn has_short_spans(row: [Cover], changed: [u16], longest: Int) -> Bool {
   row.size <= changed.size + 1 and every n in 1..row.size {
-    row[n].final_from < changed.size and changed[n - 1] - changed[row[n].final_from] < longest
+    row[n].final_from < n and changed[n - 1] - changed[row[n].final_from] < longest
   }
 }

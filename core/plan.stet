@@ -24,14 +24,19 @@ PatchRegister is Shown {
   }
 }
 
-// The registers are in order of address, and no two match the same one. A plan keeps the firmware
-// that it was made for, since its diversions hold copies of that firmware's words.
+// A plan keeps the firmware that it was made for, since its diversions hold copies of that
+// firmware's words.
 pub type Plan {
   pub readonly firmware: Firmware,
   pub readonly registers: List<PatchRegister>,
   pub readonly spare: List<u16>,
 }
   claim every register in @registers { register.is_in_bounds(@firmware.words.size, @spare.size) }
+
+  // The registers are in order of address, and no two match the same one.
+  claim every j in 0..@registers.size {
+    every i in 0..j { @registers[i].last() < @registers[j].first() }
+  }
 
 // Fits the corrections into the hardware, with as little spare memory as possible. A word that's
 // "corrected" to what it already was needs nothing.
@@ -56,7 +61,12 @@ pub fn Plan.new(
 }
 
 // The plan that patches nothing. Installing it takes a chip back to its original firmware.
-pub fn Plan.empty(firmware: Firmware) -> Plan { Plan { firmware, registers: [], spare: [] } }
+pub fn Plan.empty(firmware: Firmware) -> Plan {
+  claim result.firmware == firmware and result.words_seen() == firmware.words
+  claim result.registers.is_empty() and result.spare.is_empty()
+
+  Plan { firmware, registers: [], spare: [] }
+}
 
 // Whether a chip with this hardware has room for the plan.
 pub fn Plan.fits(self, hardware: Hardware) -> Bool {
@@ -71,7 +81,7 @@ pub fn Plan.fits(self, hardware: Hardware) -> Bool {
 
 fn differences(before: [u16], after: [u16]) -> List<u16> {
   require before.size == after.size, before.size <= isa.address_count
-  claim result.is_sorted()
+  claim grouping.is_rising(result)
   claim every address, word in before { word == after[address] or result.has(u16(address)) }
 
   var addresses = List<u16>()
@@ -84,6 +94,7 @@ fn differences(before: [u16], after: [u16]) -> List<u16> {
 
 fn lay_out(firmware: Firmware, spans: [Span], corrected: [u16]) -> Plan {
   require corrected.size == firmware.words.size
+  proved require grouping.are_in_order(spans)
   claim result.firmware == firmware and result.registers.size == spans.size
   claim result.spare.size == spans.sum(span => span.spare_words())
   claim every i, register in result.registers {
