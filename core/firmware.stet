@@ -73,13 +73,36 @@ spec fn is_in_place(correction: Correction, words: [u16]) -> Bool {
     and every i, word in correction.words { words[correction.address + i] == word }
 }
 
+// Whether the corrections stay inside an image of this size, and agree wherever they overlap.
+pub spec fn are_valid(corrections: [Correction], size: Int) -> Bool {
+  every one in corrections {
+    one.address + one.words.size <= size and every other in corrections { one.agrees_with(other) }
+  }
+}
+
+spec fn Correction.agrees_with(self, other: Correction) -> Bool {
+  every i, word in @words {
+    if other.covers(@address + i) { other.words[@address + i - other.address] == word }
+  }
+}
+
 // Returns the firmware that the chip should have been made with. Corrections may come in any order,
 // and may overlap where they agree.
 pub fn Firmware.corrected(self, corrections: [Correction]) -> Firmware fails BadCorrection {
+  claim succeeds == are_valid(corrections, @words.size)
   claim if succeeds { is_corrected(@words, corrections, result.words) }
 
   var words = copy @words
   for position, correction in corrections {
+    invariant words.size == @words.size
+    invariant every earlier in corrections[..position] {
+      earlier.address + earlier.words.size <= words.size
+    }
+
+    invariant if are_valid(corrections, @words.size) {
+      every earlier in corrections[..position] { is_in_place(earlier, words) }
+    }
+
     start = Int(correction.address)
     if correction.words.size > words.size - start { fail :outside_image(position) }
     words[start..start + correction.words.size].copy_from(correction.words)
@@ -93,5 +116,6 @@ pub fn Firmware.corrected(self, corrections: [Correction]) -> Firmware fails Bad
     }
   }
 
+  prove every correction in corrections { is_in_place(correction, words) }
   Firmware { words }
 }
