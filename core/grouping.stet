@@ -3,6 +3,8 @@
 // A word that has a comparator to itself is substituted, which is free. Words that share one are
 // diverted, along with the unchanged words between them, and all of those take spare memory.
 
+part proofs/grouping
+
 pub type ComparatorCount = Int where 0 <= it <= 32
 pub type DiversionSize = Int where 1 <= it <= 256
 
@@ -41,10 +43,13 @@ internal fn Span.spare_words(self) -> Size {
 internal fn group(changed: [u16], hardware: Hardware) -> List<Span> fails DoesNotFit {
   proved require is_rising(changed)
   claim if succeeds { all_covered(changed, result) and are_in_order(result) }
-  claim if succeeds {
-    result.size <= hardware.comparators
-      and result.sum(span => span.spare_words()) <= hardware.spare_words
-      and every span in result { span.size() <= hardware.longest_diversion }
+  claim if succeeds { have_room(result, hardware) }
+
+  // If any spans would do, then it doesn't fail, and its own take no more spare memory.
+  claim every rival: List<Span> {
+    if all_covered(changed, rival) and have_room(rival, hardware) {
+      succeeds and spare_words_of(result) <= spare_words_of(rival)
+    }
   }
 
   comparators = fewest_spans(changed, hardware.longest_diversion)
@@ -57,12 +62,28 @@ internal fn group(changed: [u16], hardware: Hardware) -> List<Span> fails DoesNo
 
 // Making each span as long as it can be takes the fewest.
 fn fewest_spans(changed: [u16], longest: DiversionSize) -> Size {
+  proved require is_rising(changed)
+  claim every rival: List<Span> {
+    if all_covered(changed, rival) and are_short(rival, longest) { result <= rival.size }
+  }
+
   var count: Size = 0, covered_to = 0
+  spec var firsts: [u16] = []
   for address in changed {
+    invariant firsts.size == count and are_apart(firsts, longest)
+    invariant every first in firsts { changed.has(first) and first + longest <= covered_to }
+
     if address >= covered_to {
+      spec firsts = firsts + [address]
       count += 1
       covered_to = address + longest
     }
+  }
+
+  prove every rival: List<Span> {
+    if all_covered(changed, rival) and are_short(rival, longest) { count <= rival.size }
+  } by {
+    each_needs_a_span(firsts, rival, longest)
   }
 
   count
@@ -75,13 +96,34 @@ data Cover { spare_words: Int, final_from: Size }
 fn cheapest_spans(changed: [u16], hardware: Hardware) -> List<Span> {
   proved require is_rising(changed)
   claim all_covered(changed, result) and are_in_order(result)
-  claim result.size <= hardware.comparators
-  claim every span in result { span.size() <= hardware.longest_diversion }
+  claim result.size <= hardware.comparators and are_short(result, hardware.longest_diversion)
+  claim every rival: List<Span> {
+    if all_covered(changed, rival)
+        and rival.size <= hardware.comparators
+        and are_short(rival, hardware.longest_diversion) {
+      spare_words_of(result) <= spare_words_of(rival)
+    }
+  }
 
   // rows[k][n] covers the first n changes with at most k spans. A row ends where k are too few.
   var rows: List<List<Cover>> = [[Cover { spare_words: 0, final_from: 0 }]]
   for k in 0..hardware.comparators {
+    invariant rows.size == k + 1 and is_table(rows, changed, hardware.longest_diversion)
+
     rows.push(with_another_span(rows[k], changed, hardware.longest_diversion))
+  }
+
+  spec cheapest = rows[hardware.comparators].get(changed.size)?.spare_words else 0
+  prove every rival: List<Span> {
+    if all_covered(changed, rival)
+        and rival.size <= hardware.comparators
+        and are_short(rival, hardware.longest_diversion) {
+      cheapest <= spare_words_of(rival)
+    }
+  } by {
+    none_is_cheaper(
+      rows, hardware.comparators, changed, changed.size, rival, hardware.longest_diversion,
+    )
   }
 
   var spans = List<Span>(), uncovered = changed.size
@@ -99,6 +141,11 @@ fn cheapest_spans(changed: [u16], hardware: Hardware) -> List<Span> {
       every i in 0..j { spans[j].last < spans[i].first }
     }
 
+    invariant if uncovered == 0 { spare_words_of(spans) == cheapest }
+    invariant if k > 0 and uncovered < rows[k - 1].size {
+      spare_words_of(spans) + rows[k - 1][uncovered].spare_words == cheapest
+    }
+
     if uncovered == 0 { break }
     from = row[uncovered].final_from
     spans.push(Span { first: changed[from], last: changed[uncovered - 1] })
@@ -113,7 +160,9 @@ fn cheapest_spans(changed: [u16], hardware: Hardware) -> List<Span> {
 data Start { from: Size, base: Int }
 
 fn with_another_span(row: [Cover], changed: [u16], longest: DiversionSize) -> List<Cover> {
-  claim has_short_spans(result, changed, longest)
+  proved require is_rising(changed)
+  claim builds_on(result, row, changed, longest)
+  claim every n in 1..=changed.size { is_cheapest_at(result, n, row, changed, longest) }
 
   var next: List<Cover> = [row[0]]
 
@@ -121,11 +170,18 @@ fn with_another_span(row: [Cover], changed: [u16], longest: DiversionSize) -> Li
   // another can never be the best, and is dropped.
   var starts = Deque<Start>()
   for at, address in changed {
-    invariant next.size == at + 1 and has_short_spans(next, changed, longest)
-    invariant every start in starts { start.from < at }
+    invariant next.size == at + 1 and builds_on(next, row, changed, longest)
+    invariant every n in 1..=at { is_cheapest_at(next, n, row, changed, longest) }
+    invariant is_queue(starts.items(), at, row, changed)
+    invariant every from in 0..min(at, row.size) {
+      changed[at - 1] - changed[from] >= longest or has_as_good(starts.items(), from, row, changed)
+    }
 
     while starts.first() is some(start) and address - changed[start.from] >= longest {
-      invariant every kept in starts { kept.from < at }
+      invariant is_queue(starts.items(), at, row, changed)
+      invariant every from in 0..min(at, row.size) {
+        address - changed[from] >= longest or has_as_good(starts.items(), from, row, changed)
+      }
 
       _ = starts.pop_front()
     }
@@ -139,7 +195,12 @@ fn with_another_span(row: [Cover], changed: [u16], longest: DiversionSize) -> Li
 
       base = before.spare_words - address + 1
       while starts.last() is some(start) and start.base >= base {
-        invariant every kept in starts { kept.from < at }
+        invariant is_queue(starts.items(), at, row, changed)
+        invariant every from in 0..at {
+          address - changed[from] >= longest
+            or base <= base_of(from, row, changed)
+            or has_as_good(starts.items(), from, row, changed)
+        }
 
         _ = starts.pop_back()
       }
@@ -173,8 +234,14 @@ internal spec fn all_covered(changed: [u16], spans: [Span]) -> Bool {
   }
 }
 
-spec fn has_short_spans(row: [Cover], changed: [u16], longest: Int) -> Bool {
-  row.size <= changed.size + 1 and every n in 1..row.size {
-    row[n].final_from < n and changed[n - 1] - changed[row[n].final_from] < longest
-  }
+internal spec fn have_room(spans: [Span], hardware: Hardware) -> Bool {
+  spans.size <= hardware.comparators
+    and spare_words_of(spans) <= hardware.spare_words
+    and are_short(spans, hardware.longest_diversion)
+}
+
+internal spec fn spare_words_of(spans: [Span]) -> Int { spans.sum(span => span.spare_words()) }
+
+spec fn are_short(spans: [Span], longest: Int) -> Bool {
+  every span in spans { span.size() <= longest }
 }

@@ -1,6 +1,6 @@
 // Plans: what to load into the patch registers and the spare memory.
 
-import ./firmware { BadCorrection, Correction, Firmware, is_corrected }
+import ./firmware { BadCorrection, Correction, Firmware, are_valid, is_corrected }
 import ./grouping { DiversionSize, DoesNotFit, Hardware, Span }
 import ./isa
 
@@ -53,6 +53,18 @@ pub fn Plan.new(
     result.stays_within(hardware) and result.firmware == firmware
   }
 
+  // Corrections that can be made to fit are never turned away, and no other choice of addresses for
+  // the comparators would take less spare memory.
+  claim every rival: List<Span> {
+    if are_valid(corrections, firmware.words.size)
+        and covers_changes(rival, firmware, corrections)
+        and grouping.have_room(rival, hardware) {
+      succeeds and result.spare.size <= grouping.spare_words_of(rival)
+    }
+  }
+
+  claim (fails BadCorrection) == not are_valid(corrections, firmware.words.size)
+
   corrected = firmware.corrected(corrections)
   spans = grouping.group(differences(firmware.words, corrected.words), hardware)
   plan = lay_out(firmware, spans, corrected.words)
@@ -83,6 +95,7 @@ fn differences(before: [u16], after: [u16]) -> List<u16> {
   require before.size == after.size, before.size <= isa.address_count
   claim grouping.is_rising(result)
   claim every address, word in before { word == after[address] or result.has(u16(address)) }
+  claim every address in result { address < before.size and before[address] != after[address] }
 
   var addresses = List<u16>()
   for address, word in before {
@@ -157,6 +170,20 @@ pub spec fn Plan.stays_within(self, hardware: Hardware) -> Bool {
     and every register in @registers {
       if register is :divert(range) { range.size <= hardware.longest_diversion }
     }
+}
+
+// Whether the spans include each address at which a correction differs from the firmware.
+internal spec fn covers_changes(
+  spans: [Span],
+  firmware: Firmware,
+  corrections: [Correction],
+) -> Bool {
+  every correction in corrections {
+    every i, word in correction.words {
+      address = correction.address + i
+      firmware.words.get(address) == word or any span in spans { span.covers(address) }
+    }
+  }
 }
 
 spec fn PatchRegister.first(self) -> Int {
