@@ -43,7 +43,9 @@ internal fn Span.spare_words(self) -> Size {
 internal fn group(changed: [u16], hardware: Hardware) -> List<Span> fails DoesNotFit {
   proved require is_rising(changed)
   claim if succeeds { all_covered(changed, result) and are_in_order(result) }
-  claim if succeeds { have_room(result, hardware) }
+  claim if succeeds {
+    have_room(result, hardware) and every span in result { changed.has(span.last) }
+  }
 
   // If any spans would do, then it doesn't fail, and its own take no more spare memory.
   claim every rival: List<Span> {
@@ -63,18 +65,27 @@ internal fn group(changed: [u16], hardware: Hardware) -> List<Span> fails DoesNo
 // Making each span as long as it can be takes the fewest.
 fn fewest_spans(changed: [u16], longest: DiversionSize) -> Size {
   proved require is_rising(changed)
+  claim can_cover(changed, result, longest)
   claim every rival: List<Span> {
     if all_covered(changed, rival) and are_short(rival, longest) { result <= rival.size }
   }
 
   var count: Size = 0, covered_to = 0
-  spec var firsts: [u16] = []
-  for address in changed {
+  spec var firsts: [u16] = [], spans: [Span] = []
+  for at, address in changed {
+    invariant spans.size == count
+      and all_covered(changed[..at], spans)
+      and are_short(spans, longest)
+    invariant every i in at..changed.size {
+      changed[i] >= covered_to or any span in spans { span.covers(changed[i]) }
+    }
+
     invariant firsts.size == count and are_apart(firsts, longest)
     invariant every first in firsts { changed.has(first) and first + longest <= covered_to }
 
     if address >= covered_to {
       spec firsts = firsts + [address]
+      spec spans = spans + [Span { first: address, last: u16(min(address + longest - 1, 0xffff)) }]
       count += 1
       covered_to = address + longest
     }
@@ -86,16 +97,20 @@ fn fewest_spans(changed: [u16], longest: DiversionSize) -> Size {
     each_needs_a_span(firsts, rival, longest)
   }
 
+  proof shows_can_cover(changed, spans, longest)
   count
 }
 
 // The cheapest way to cover the first few changes. Its final span starts at change `final_from`.
 data Cover { spare_words: Int, final_from: Size }
 
-// The hardware has to have enough comparators. The time goes with comparators times changes.
+// The time goes with comparators times changes.
 fn cheapest_spans(changed: [u16], hardware: Hardware) -> List<Span> {
   proved require is_rising(changed)
+  proved require can_cover(changed, hardware.comparators, hardware.longest_diversion)
+  claim never panics
   claim all_covered(changed, result) and are_in_order(result)
+  claim every span in result { changed.has(span.last) }
   claim result.size <= hardware.comparators and are_short(result, hardware.longest_diversion)
   claim every rival: List<Span> {
     if all_covered(changed, rival)
@@ -108,6 +123,7 @@ fn cheapest_spans(changed: [u16], hardware: Hardware) -> List<Span> {
   // rows[k][n] covers the first n changes with at most k spans. A row ends where k are too few.
   var rows: List<List<Cover>> = [[Cover { spare_words: 0, final_from: 0 }]]
   for k in 0..hardware.comparators {
+    invariant is_bounded(rows[rows.size - 1], changed)
     invariant rows.size == k + 1 and is_table(rows, changed, hardware.longest_diversion)
 
     rows.push(with_another_span(rows[k], changed, hardware.longest_diversion))
@@ -118,7 +134,7 @@ fn cheapest_spans(changed: [u16], hardware: Hardware) -> List<Span> {
     if all_covered(changed, rival)
         and rival.size <= hardware.comparators
         and are_short(rival, hardware.longest_diversion) {
-      cheapest <= spare_words_of(rival)
+      changed.size < rows[hardware.comparators].size and cheapest <= spare_words_of(rival)
     }
   } by {
     none_is_cheaper(
@@ -141,8 +157,10 @@ fn cheapest_spans(changed: [u16], hardware: Hardware) -> List<Span> {
       every i in 0..j { spans[j].last < spans[i].first }
     }
 
+    invariant every span in spans { changed.has(span.last) }
+    invariant k == 0 or uncovered < rows[k - 1].size
     invariant if uncovered == 0 { spare_words_of(spans) == cheapest }
-    invariant if k > 0 and uncovered < rows[k - 1].size {
+    invariant if k > 0 {
       spare_words_of(spans) + rows[k - 1][uncovered].spare_words == cheapest
     }
 
@@ -161,7 +179,9 @@ data Start { from: Size, base: Int }
 
 fn with_another_span(row: [Cover], changed: [u16], longest: DiversionSize) -> List<Cover> {
   proved require is_rising(changed)
-  claim builds_on(result, row, changed, longest)
+  proved require is_bounded(row, changed)
+  claim never panics
+  claim builds_on(result, row, changed, longest) and is_bounded(result, changed)
   claim every n in 1..=changed.size { is_cheapest_at(result, n, row, changed, longest) }
 
   var next: List<Cover> = [row[0]]
@@ -171,6 +191,7 @@ fn with_another_span(row: [Cover], changed: [u16], longest: DiversionSize) -> Li
   var starts = Deque<Start>()
   for at, address in changed {
     invariant next.size == at + 1 and builds_on(next, row, changed, longest)
+    invariant is_bounded(next, changed)
     invariant every n in 1..=at { is_cheapest_at(next, n, row, changed, longest) }
     invariant is_queue(starts.items(), at, row, changed)
     invariant every from in 0..min(at, row.size) {

@@ -45,6 +45,8 @@ pub fn Plan.new(
   corrections: [Correction],
   hardware: Hardware = Hardware {},
 ) -> Plan fails BadCorrection | DoesNotFit {
+  claim never panics
+  claim terminates
   claim if succeeds {
     is_corrected(firmware.words, corrections, result.words_seen())
   }
@@ -108,6 +110,7 @@ fn differences(before: [u16], after: [u16]) -> List<u16> {
 fn lay_out(firmware: Firmware, spans: [Span], corrected: [u16]) -> Plan {
   require corrected.size == firmware.words.size
   proved require grouping.are_in_order(spans)
+  proved require every span in spans { span.last < corrected.size and span.size() <= 256 }
   claim result.firmware == firmware and result.registers.size == spans.size
   claim result.spare.size == spans.sum(span => span.spare_words())
   claim every i, register in result.registers {

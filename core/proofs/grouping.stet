@@ -2,6 +2,17 @@
 
 part of grouping
 
+spec fn can_cover(changed: [u16], comparators: Int, longest: Int) -> Bool {
+  any spans: List<Span> {
+    all_covered(changed, spans) and spans.size <= comparators and are_short(spans, longest)
+  }
+}
+
+proof fn shows_can_cover(changed: [u16], spans: [Span], longest: Int) {
+  require all_covered(changed, spans), are_short(spans, longest), spans.size <= 1 << 48
+  claim can_cover(changed, spans.size, longest)
+}
+
 // No span can cover two of these addresses.
 spec fn are_apart(addresses: [u16], longest: Int) -> Bool {
   every j in 0..addresses.size {
@@ -32,6 +43,13 @@ spec fn cost_of(changed: [u16], from: Int, n: Int) -> Int {
   require 0 <= from < n <= changed.size
 
   if from == n - 1 { 0 } else { changed[n - 1] - changed[from] + 1 }
+}
+
+// No cover takes more spare words than there are addresses up to its last change.
+spec fn is_bounded(row: [Cover], changed: [u16]) -> Bool {
+  1 <= row.size <= changed.size + 1
+    and row[0].spare_words == 0
+    and every n in 1..row.size { 0 <= row[n].spare_words <= changed[n - 1] + 1 }
 }
 
 // Each cover in `next` is one from `row` and one more span, and costs what they do.
