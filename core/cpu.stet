@@ -27,8 +27,14 @@ data Slot { op: Op?, a: RegisterNumber = 0, b: RegisterNumber = 0, waits: u8 = 0
 
 // The ROM as the processor sees it.
 internal type Code { words: List<u16>, diverted: List<Bool>, slots: List<Slot>, spare_words: Size }
+  claim @words.size <= address_count
+    and @diverted.size == @words.size
+    and @slots.size == @words.size
+  claim every address, slot in @slots { slot.is_decoded_from(@words, @diverted, address) }
 
 internal fn Code.new(plan: Plan) -> Code {
+  claim result.shows(plan)
+
   words = plan.words_seen()
   diverted = plan.diverted()
   slots = List.filled_by(words.size, address => slot_at(words, diverted, u16(address)))
@@ -37,6 +43,7 @@ internal fn Code.new(plan: Plan) -> Code {
 
 fn slot_at(words: [u16], diverted: [Bool], address: u16) -> Slot {
   require address < words.size, diverted.size == words.size
+  claim result.is_decoded_from(words, diverted, address)
 
   (known, a, b) = isa.decode(words[address])
   op = known else return Slot { op: none }
@@ -216,4 +223,29 @@ internal fn Cpu.run(edit self, code: Code, max_instructions: Size) -> Report {
   @registers = r
   cycles = instructions + later_fetches + added_cycles
   Report { stop, outputs, instructions, cycles, added_cycles, spare_words_used: code.spare_words }
+}
+
+// Whether this is the ROM as it's seen through the plan.
+internal spec fn Code.shows(self, plan: Plan) -> Bool {
+  @words == plan.words_seen()
+    and @spare_words == plan.spare.size
+    and every address, is_diverted in @diverted { is_diverted == plan.diverts(address) }
+}
+
+spec fn Slot.is_decoded_from(self, words: [u16], diverted: [Bool], address: Int) -> Bool {
+  require 0 <= address < words.size, diverted.size == words.size
+
+  word = words[address]
+  op = isa.op_of(word) else return @op is none
+  second = (address + 1) % address_count
+  if op.size == 2 and second >= words.size { return @op is none }
+
+  @op == op
+    and @a == word / 16 % 16
+    and @b == word % 16
+    and if op.size == 1 {
+      @waits == Int(diverted[address])
+    } else {
+      @n == words[second] and @waits == Int(diverted[address]) + Int(diverted[second])
+    }
 }

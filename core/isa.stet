@@ -53,5 +53,10 @@ const ops_by_opcode: List<Op?> =
 
 // Takes an instruction's first word apart. The Op is none if no instruction has that opcode.
 internal fn decode(word: u16) -> (Op?, RegisterNumber, RegisterNumber) {
+  claim result.0 == op_of(word) and result.1 == word / 16 % 16 and result.2 == word % 16
+
   (ops_by_opcode[word >> 8], u8((word >> 4) & 15), u8(word & 15))
 }
+
+// The instruction whose opcode is this word's high byte.
+internal spec fn op_of(word: u16) -> Op? { Op.all.first_where(op => op.opcode == word / 256) }

@@ -157,6 +157,9 @@ internal fn Plan.words_seen(self) -> List<u16> {
 
 // Returns whether a fetch from each address is diverted.
 internal fn Plan.diverted(self) -> List<Bool> {
+  claim result.size == @firmware.words.size
+  claim every address, is_diverted in result { is_diverted == @diverts(address) }
+
   var diverted = List.filled(@firmware.words.size, false)
   for register in @registers {
     if register is :divert(range) {
@@ -165,6 +168,10 @@ internal fn Plan.diverted(self) -> List<Bool> {
   }
 
   diverted
+}
+
+pub spec fn Plan.diverts(self, address: Int) -> Bool {
+  any register in @registers { register is :divert(_) and register.matches(address) }
 }
 
 pub spec fn Plan.stays_within(self, hardware: Hardware) -> Bool {
