@@ -3,6 +3,7 @@
 // patched code runs as fast as any other.
 
 import ./isa { Op, RegisterNumber, address_count, register_count }
+import ./model { State, Trace }
 import ./plan { Plan }
 
 pub type Fault = illegal_instruction(u16) | outside_rom(u16) | divide_by_zero
@@ -68,6 +69,16 @@ internal data Cpu {
 }
 
 internal fn Cpu.run(edit self, code: Code, max_instructions: Size) -> Report {
+  spec trace = model.run(code.words, (old self).state(), max_instructions)
+
+  claim @state() == trace.state
+  claim result.stop == trace.stop and result.outputs == trace.outputs
+  claim result.instructions == trace.instructions
+  claim result.added_cycles == code.waits_for(trace.fetched)
+  claim result.cycles == trace.fetched.size + result.added_cycles
+  claim result.spare_words_used == code.spare_words
+
+  spec start = @state()
   slots = code.slots[..]
   edit ram = @ram.value
   var pc = @pc, r = @registers
@@ -76,6 +87,14 @@ internal fn Cpu.run(edit self, code: Code, max_instructions: Size) -> Report {
   // Most instructions make one fetch, so only the fetches after the first are added up.
   var instructions = 0, later_fetches = 0, added_cycles = 0
   while instructions < max_instructions {
+    spec so_far = model.run(code.words, start, instructions)
+
+    invariant 0 <= instructions <= max_instructions and stop == :paused
+    invariant so_far.stop == :paused and so_far.instructions == instructions
+    invariant so_far.state == State { pc, registers: r, ram, inputs: @inputs.items() }
+    invariant so_far.outputs == outputs and so_far.fetched.size == instructions + later_fetches
+    invariant added_cycles == code.waits_for(so_far.fetched)
+
     slot = slots.get(pc) else {
       stop = :fault(:outside_rom(pc))
       break
@@ -219,6 +238,10 @@ internal fn Cpu.run(edit self, code: Code, max_instructions: Size) -> Report {
     added_cycles += slot.waits
   }
 
+  proof if stop != :paused {
+    model.stays_stopped(code.words, start, instructions + 1, max_instructions)
+  }
+
   @pc = pc
   @registers = r
   cycles = instructions + later_fetches + added_cycles
@@ -248,4 +271,12 @@ spec fn Slot.is_decoded_from(self, words: [u16], diverted: [Bool], address: Int)
     } else {
       @n == words[second] and @waits == Int(diverted[address]) + Int(diverted[second])
     }
+}
+
+internal spec fn Cpu.state(self) -> State {
+  State { pc: @pc, registers: @registers, ram: @ram.value, inputs: @inputs.items() }
+}
+
+spec fn Code.waits_for(self, fetched: [u16]) -> Int {
+  fetched.count(address => @diverted.get(address) == true)
 }
