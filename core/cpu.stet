@@ -280,3 +280,13 @@ internal spec fn Cpu.state(self) -> State {
 spec fn Code.waits_for(self, fetched: [u16]) -> Int {
   fetched.count(address => @diverted.get(address) == true)
 }
+
+// Whether this is the report of a run that did what the trace did, on a chip with this plan.
+pub spec fn is_report_of(report: Report, trace: Trace, plan: Plan) -> Bool {
+  report.stop == trace.stop
+    and report.outputs == trace.outputs
+    and report.instructions == trace.instructions
+    and report.added_cycles == trace.fetched.count(address => plan.diverts(address))
+    and report.cycles == trace.fetched.size + report.added_cycles
+    and report.spare_words_used == plan.spare.size
+}

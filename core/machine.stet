@@ -1,9 +1,10 @@
 // A chip with its firmware, which can be run a little at a time, and patched between runs.
 
-import ./cpu { Code, Cpu, Report }
+import ./cpu { Code, Cpu, Report, is_report_of }
 import ./firmware { Firmware }
 import ./grouping { Hardware }
 import ./isa { RegisterNumber }
+import ./model { State }
 import ./plan { Plan }
 
 pub type Refusal = other_firmware | exceeds_hardware
@@ -21,10 +22,19 @@ pub type Machine { pub readonly hardware: Hardware, pub readonly plan: Plan, cod
   claim @plan.stays_within(@hardware)
 
   // What runs is always one whole plan, and never a mixture of two.
-  claim @code == Code(@plan)
+  claim @code == Code(@plan) and @code.shows(@plan)
+
+  // Only an install changes the patches, and nothing changes the firmware or the hardware.
+  claim every method except [install] { @plan == old @plan }
+  claim every method {
+    @plan.firmware == old @plan.firmware and @hardware == old @hardware
+  }
 
 // It starts unpatched at address 0, with 0 in every register and in all of RAM.
 pub fn Machine.new(firmware: Firmware, hardware: Hardware = Hardware {}) -> Machine {
+  claim result.hardware == hardware and result.plan == Plan.empty(firmware)
+  claim result.state() == model.power_on([])
+
   plan = Plan.empty(firmware)
   Machine { hardware, code: Code(plan), plan, cpu: Cpu {} }
 }
@@ -34,7 +44,7 @@ pub fn Machine.new(firmware: Firmware, hardware: Hardware = Hardware {}) -> Mach
 pub fn Machine.install(edit self, take plan: Plan) fails Refusal {
   claim succeeds == (old plan.firmware == old @plan.firmware and (old plan).stays_within(@hardware))
   claim if fails { identical(self, old self) } else { @plan == old plan }
-  claim identical(@cpu, old @cpu) and @hardware == old @hardware
+  claim identical(@cpu, old @cpu)
 
   if plan.firmware != @plan.firmware { fail :other_firmware }
   if not plan.fits(@hardware) { fail :exceeds_hardware }
@@ -44,19 +54,38 @@ pub fn Machine.install(edit self, take plan: Plan) fails Refusal {
 
 // Queues words for the program's `input` instructions.
 pub fn Machine.feed(edit self, inputs: [u16]) {
+  spec before = (old self).state()
+  claim @state() == State { ..before, inputs: before.inputs + inputs }
+
   for input in inputs { @cpu.inputs.push_back(input) }
 }
 
 // Carries on until the program halts, faults, needs input or has run this many more instructions.
 pub fn Machine.run(edit self, max_instructions: Size) -> Report {
-  claim @plan == old @plan
+  // It computes just what an unpatched chip would if its ROM held the words that the plan shows.
+  spec trace = model.run((old @plan).words_seen(), (old self).state(), max_instructions)
+  claim @state() == trace.state and is_report_of(result, trace, @plan)
 
   @cpu.run(@code, max_instructions)
 }
 
 // The address of the next instruction.
-pub fn Machine.pc(self) -> u16 { @cpu.pc }
+pub fn Machine.pc(self) -> u16 {
+  claim result == @state().pc
 
-pub fn Machine.register(self, number: RegisterNumber) -> u16 { @cpu.registers[number] }
+  @cpu.pc
+}
 
-pub fn Machine.ram(self, address: u16) -> u16 { @cpu.ram.value[address] }
+pub fn Machine.register(self, number: RegisterNumber) -> u16 {
+  claim result == @state().registers[number]
+
+  @cpu.registers[number]
+}
+
+pub fn Machine.ram(self, address: u16) -> u16 {
+  claim result == @state().ram[address]
+
+  @cpu.ram.value[address]
+}
+
+internal spec fn Machine.state(self) -> State { @cpu.state() }
