@@ -7,6 +7,7 @@ import ./core/firmware
 import ./core/grouping
 import ./core/isa
 import ./core/machine
+import ./core/model
 import ./core/plan
 
 // Firmware, and what's wrong with it
@@ -46,6 +47,22 @@ pub fn run(
   max_instructions: Size,
   hardware: Hardware = Hardware {},
 ) -> Report fails BadImage | BadCorrection | DoesNotFit {
+  claim never panics
+  claim terminates
+
+  // It's refused only if the image can't be read, or the corrections get no plan.
+  claim succeeds == (Firmware(image) returns rom and Plan(rom, corrections, hardware) succeeds)
+
+  // It reports what the corrected image would do on a chip with no patches, plus a cycle for each
+  // fetch that the plan diverts.
+  claim if succeeds {
+    rom = Firmware(image)
+    trace = model.run(rom.corrected(corrections).words, model.power_on(inputs), max_instructions)
+    cpu.is_report_of(result, trace, Plan(rom, corrections, hardware))
+  }
+
+  claim if succeeds { result.spare_words_used <= hardware.spare_words }
+
   original = Firmware(image)
   patches = Plan(original, corrections, hardware)
   var chip = Machine(original, hardware)

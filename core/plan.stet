@@ -49,6 +49,7 @@ pub fn Plan.new(
   claim terminates
   claim if succeeds {
     is_corrected(firmware.words, corrections, result.words_seen())
+      and result.words_seen() == firmware.corrected(corrections).words
   }
 
   claim if succeeds {
