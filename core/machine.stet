@@ -33,7 +33,7 @@ pub type Machine { pub readonly hardware: Hardware, pub readonly plan: Plan, cod
 // It starts unpatched at address 0, with 0 in every register and in all of RAM.
 pub fn Machine.new(firmware: Firmware, hardware: Hardware = Hardware {}) -> Machine {
   claim result.hardware == hardware and result.plan == Plan.empty(firmware)
-  claim result.state() == model.power_on([])
+  claim state_of(result) == model.power_on([])
 
   plan = Plan.empty(firmware)
   Machine { hardware, code: Code(plan), plan, cpu: Cpu {} }
@@ -54,8 +54,8 @@ pub fn Machine.install(edit self, take plan: Plan) fails Refusal {
 
 // Queues words for the program's `input` instructions.
 pub fn Machine.feed(edit self, inputs: [u16]) {
-  spec before = (old self).state()
-  claim @state() == State { ..before, inputs: before.inputs + inputs }
+  spec before = state_of(old self)
+  claim state_of(self) == State { ..before, inputs: before.inputs + inputs }
 
   for input in inputs { @cpu.inputs.push_back(input) }
 }
@@ -63,29 +63,32 @@ pub fn Machine.feed(edit self, inputs: [u16]) {
 // Carries on until the program halts, faults, needs input or has run this many more instructions.
 pub fn Machine.run(edit self, max_instructions: Size) -> Report {
   // It computes just what an unpatched chip would if its ROM held the words that the plan shows.
-  spec trace = model.run((old @plan).words_seen(), (old self).state(), max_instructions)
-  claim @state() == trace.state and is_report_of(result, trace, @plan)
+  spec trace = model.run(rom_of(old self), state_of(old self), max_instructions)
+  claim state_of(self) == trace.state and is_report_of(result, trace, @plan)
 
   @cpu.run(@code, max_instructions)
 }
 
 // The address of the next instruction.
 pub fn Machine.pc(self) -> u16 {
-  claim result == @state().pc
+  claim result == state_of(self).pc
 
   @cpu.pc
 }
 
 pub fn Machine.register(self, number: RegisterNumber) -> u16 {
-  claim result == @state().registers[number]
+  claim result == state_of(self).registers[number]
 
   @cpu.registers[number]
 }
 
 pub fn Machine.ram(self, address: u16) -> u16 {
-  claim result == @state().ram[address]
+  claim result == state_of(self).ram[address]
 
   @cpu.ram.value[address]
 }
 
-internal spec fn Machine.state(self) -> State { @cpu.state() }
+// These aren't methods, so that the package's users don't get the model's types along with Machine.
+pub spec fn state_of(machine: Machine) -> State { machine.cpu.state() }
+
+pub spec fn rom_of(machine: Machine) -> [u16] { machine.plan.words_seen() }

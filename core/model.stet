@@ -111,3 +111,24 @@ pub proof fn stays_stopped(rom: [u16], start: State, fewer: Int, more: Int) {
   require fewer <= more, run(rom, start, fewer).stop != :paused
   claim run(rom, start, more) == run(rom, start, fewer)
 }
+
+// A run that carries on from another does the rest of what one long run would.
+pub proof fn resumes(rom: [u16], start: State, first: Int, second: Int) {
+  require first >= 0, second >= 0
+  decreases second
+
+  spec before = run(rom, start, first)
+  claim if second > 0 {
+    run(rom, start, first + second) == before.then(run(rom, before.state, second))
+  }
+
+  stops_again(rom, start, first)
+  if second > 0 { resumes(rom, start, first, second - 1) }
+}
+
+proof fn stops_again(rom: [u16], start: State, max_instructions: Int) {
+  spec trace = run(rom, start, max_instructions)
+  claim if trace.stop != :paused {
+    step(rom, trace.state) == Trace { state: trace.state, stop: trace.stop }
+  }
+}

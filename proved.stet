@@ -1,0 +1,65 @@
+// Laws about several calls. They make the real calls and compare the answers, so they'd hold even
+// if the model processor had the instruction set wrong. The package's users can't import this file.
+
+import ./core/cpu { Report }
+import ./core/firmware { Correction, Firmware }
+import ./core/grouping { Hardware }
+import ./core/isa { RegisterNumber }
+import ./core/machine { Machine, rom_of, state_of }
+import ./core/model
+import ./core/plan { Plan }
+
+// Only its timing tells a patched chip from one that was made with the corrected image.
+pub fn patched_matches_corrected(
+  original: Firmware,
+  corrections: [Correction],
+  hardware: Hardware,
+  inputs: [u16],
+  max_instructions: Size,
+  register: RegisterNumber,
+  address: u16,
+) -> Bool {
+  claim if succeeds { result }
+  claim if Plan(original, corrections, hardware) succeeds { succeeds }
+
+  var patched = Machine(original, hardware), remade = Machine(original.corrected(corrections))
+  patched.install(Plan(original, corrections, hardware))
+  patched.feed(inputs)
+  remade.feed(inputs)
+
+  report = patched.run(max_instructions)
+  cycles = report.cycles - report.added_cycles
+  remade.run(max_instructions) == Report { ..report, cycles, added_cycles: 0, spare_words_used: 0 }
+    and patched.pc() == remade.pc()
+    and patched.register(register) == remade.register(register)
+    and patched.ram(address) == remade.ram(address)
+}
+
+// However a run is cut into pieces, their reports add up to that of the same run made whole, and
+// they leave the machine the same.
+pub fn pieces_add_up(start: Machine, pieces: [Size], total: Size) -> Bool {
+  proved require total == pieces.sum()
+  claim result
+
+  var whole = copy start, paused = copy start
+  var sum = paused.run(0)
+  for done, piece in pieces {
+    spec so_far = model.run(rom_of(start), state_of(start), pieces[..done].sum())
+
+    invariant paused.plan == start.plan and state_of(paused) == so_far.state
+    invariant cpu.is_report_of(sum, so_far, start.plan)
+
+    proof model.resumes(rom_of(start), state_of(start), pieces[..done].sum(), piece)
+    report = paused.run(piece)
+    sum = Report {
+      stop: if piece == 0 { sum.stop } else { report.stop },
+      outputs: sum.outputs + report.outputs,
+      instructions: sum.instructions + report.instructions,
+      cycles: sum.cycles + report.cycles,
+      added_cycles: sum.added_cycles + report.added_cycles,
+      spare_words_used: report.spare_words_used,
+    }
+  }
+
+  whole.run(total) == sum and whole == paused
+}
