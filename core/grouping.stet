@@ -261,8 +261,11 @@ internal spec fn have_room(spans: [Span], hardware: Hardware) -> Bool {
     and are_short(spans, hardware.longest_diversion)
 }
 
-internal spec fn spare_words_of(spans: [Span]) -> Int { spans.sum(span => span.spare_words()) }
+// This and `are_short` don't call Span's methods, so that a slip in one of those can't hide.
+internal spec fn spare_words_of(spans: [Span]) -> Int {
+  spans.sum(span => if span.first == span.last { 0 } else { span.last - span.first + 1 })
+}
 
 spec fn are_short(spans: [Span], longest: Int) -> Bool {
-  every span in spans { span.size() <= longest }
+  every span in spans { span.last - span.first < longest }
 }

@@ -113,7 +113,7 @@ fn lay_out(firmware: Firmware, spans: [Span], corrected: [u16]) -> Plan {
   proved require grouping.are_in_order(spans)
   proved require every span in spans { span.last < corrected.size and span.size() <= 256 }
   claim result.firmware == firmware and result.registers.size == spans.size
-  claim result.spare.size == spans.sum(span => span.spare_words())
+  claim result.spare.size == grouping.spare_words_of(spans)
   claim every i, register in result.registers {
     if register is :divert(range) { range.size == spans[i].size() }
   }
