@@ -2,6 +2,8 @@
 
 pub module
 
+must not panic
+
 import ./core/cpu
 import ./core/firmware
 import ./core/grouping

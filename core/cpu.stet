@@ -56,6 +56,8 @@ fn slot_at(words: [u16], diverted: [Bool], address: u16) -> Slot {
 
 // Says why the slot at this address has no op.
 fn Code.fault_at(self, address: u16) -> Fault {
+  require address < @words.size
+
   word = @words[address]
   if isa.decode(word).0 is none { :illegal_instruction(word) } else { :outside_rom(address +% 1) }
 }

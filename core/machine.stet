@@ -62,6 +62,9 @@ pub fn Machine.feed(edit self, inputs: [u16]) {
 
 // Carries on until the program halts, faults, needs input or has run this many more instructions.
 pub fn Machine.run(edit self, max_instructions: Size) -> Report {
+  claim never panics
+  claim terminates
+
   // It computes just what an unpatched chip would if its ROM held the words that the plan shows.
   spec trace = model.run(rom_of(old self), state_of(old self), max_instructions)
   claim state_of(self) == trace.state and is_report_of(result, trace, @plan)
