@@ -94,7 +94,6 @@ pub fn Firmware.corrected(self, corrections: [Correction]) -> Firmware fails Bad
 
   var words = copy @words
   for position, correction in corrections {
-    invariant words.size == @words.size
     invariant every earlier in corrections[..position] {
       earlier.address + earlier.words.size <= words.size
     }

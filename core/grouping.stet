@@ -71,6 +71,8 @@ fn fewest_spans(changed: [u16], longest: DiversionSize) -> Size {
   }
 
   var count: Size = 0, covered_to = 0
+
+  // The spans show that this many are enough, and their first addresses that fewer aren't.
   spec var firsts: [u16] = [], spans: [Span] = []
   for at, address in changed {
     invariant spans.size == count
@@ -97,7 +99,6 @@ fn fewest_spans(changed: [u16], longest: DiversionSize) -> Size {
     each_needs_a_span(firsts, rival, longest)
   }
 
-  proof shows_can_cover(changed, spans, longest)
   count
 }
 
@@ -123,7 +124,6 @@ fn cheapest_spans(changed: [u16], hardware: Hardware) -> List<Span> {
   // rows[k][n] covers the first n changes with at most k spans. A row ends where k are too few.
   var rows: List<List<Cover>> = [[Cover { spare_words: 0, final_from: 0 }]]
   for k in 0..hardware.comparators {
-    invariant is_bounded(rows[rows.size - 1], changed)
     invariant rows.size == k + 1 and is_table(rows, changed, hardware.longest_diversion)
 
     rows.push(with_another_span(rows[k], changed, hardware.longest_diversion))
@@ -144,22 +144,20 @@ fn cheapest_spans(changed: [u16], hardware: Hardware) -> List<Span> {
 
   var spans = List<Span>(), uncovered = changed.size
   for k, row in reverse rows {
-    invariant 0 <= uncovered <= changed.size and (k > 0 or uncovered == 0)
-
     // The spans that have been read back so far cover all the later changes.
     invariant every i in uncovered..changed.size {
       any span in spans { span.covers(changed[i]) }
     }
 
-    invariant every span in spans { span.size() <= hardware.longest_diversion }
     invariant every span in spans { uncovered == 0 or changed[uncovered - 1] < span.first }
     invariant every j in 0..spans.size {
       every i in 0..j { spans[j].last < spans[i].first }
     }
 
     invariant every span in spans { changed.has(span.last) }
+
+    // Those spans, and the table's cover of the other changes, cost what its best cover does.
     invariant k == 0 or uncovered < rows[k - 1].size
-    invariant if uncovered == 0 { spare_words_of(spans) == cheapest }
     invariant if k > 0 {
       spare_words_of(spans) + rows[k - 1][uncovered].spare_words == cheapest
     }
@@ -191,7 +189,6 @@ fn with_another_span(row: [Cover], changed: [u16], longest: DiversionSize) -> Li
   var starts = Deque<Start>()
   for at, address in changed {
     invariant next.size == at + 1 and builds_on(next, row, changed, longest)
-    invariant is_bounded(next, changed)
     invariant every n in 1..=at { is_cheapest_at(next, n, row, changed, longest) }
     invariant is_queue(starts.items(), at, row, changed)
     invariant every from in 0..min(at, row.size) {

@@ -8,11 +8,6 @@ spec fn can_cover(changed: [u16], comparators: Int, longest: Int) -> Bool {
   }
 }
 
-proof fn shows_can_cover(changed: [u16], spans: [Span], longest: Int) {
-  require all_covered(changed, spans), are_short(spans, longest), spans.size <= 1 << 48
-  claim can_cover(changed, spans.size, longest)
-}
-
 // No span can cover two of these addresses.
 spec fn are_apart(addresses: [u16], longest: Int) -> Bool {
   every j in 0..addresses.size {
@@ -27,15 +22,8 @@ proof fn each_needs_a_span(addresses: [u16], spans: [Span], longest: Int) {
 
   if addresses.last() is some(last) and spans.find_where(span => span.covers(last)) is some(i) {
     earlier = addresses[..addresses.size - 1]
-    others_cover(earlier, spans, i)
     each_needs_a_span(earlier, spans.without(i), longest)
   }
-}
-
-proof fn others_cover(addresses: [u16], spans: [Span], i: Int) {
-  require 0 <= i < spans.size, all_covered(addresses, spans)
-  require every address in addresses { not spans[i].covers(address) }
-  claim all_covered(addresses, spans.without(i))
 }
 
 // The spare words of a span that starts at change `from`, and ends with the first n changes.
@@ -104,14 +92,13 @@ proof fn none_is_cheaper(
   claim n < rows[k].size and rows[k][n].spare_words <= spare_words_of(rival)
 
   if n > 0 {
-    prove changed[..n][n - 1] == changed[n - 1]
     if rival.find_where(span => span.covers(changed[n - 1])) is some(i)
         and changed.find_where(address => address >= rival[i].first) is some(from) {
-      others_cover(changed[..from], rival, i)
       none_is_cheaper(rows, k - 1, changed, from, rival.without(i), longest)
       prove is_cheapest_at(rows[k], n, rows[k - 1], changed, longest)
+
+      // The table's span is the rival's, trimmed to the changes that it covers.
       prove cost_of(changed, from, n) <= rival[i].spare_words()
-      prove spare_words_of(rival) == spare_words_of(rival.without(i)) + rival[i].spare_words()
     }
   }
 }
