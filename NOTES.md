@@ -8,6 +8,9 @@
   caller knows which points in its firmware are safe, so it chooses when to install.
 - **Is spare memory or time the scarcer?** The planner saves spare memory. It doesn't know which
   code runs most, so another plan that fits might add fewer cycles.
+- **May two diversions share spare words?** They don't, even if they hold the same words. So the same
+  fix in two places takes twice the memory, and may be refused where sharing would have made it fit.
+  Rule 4 is taken to be about plans in which each diversion has its own words.
 
 ## Rules that must always hold
 1. Patched firmware computes just what the corrected image would, and sees the same addresses. Only
@@ -22,6 +25,8 @@
 - Corrections may come in any order, and may overlap where they agree. If two disagree, or one goes
   past the image's end, all of them are refused.
 - A word that's "corrected" to what it already was needs no comparator.
+- A diversion never wraps round from address 0xffff to 0, though an instruction can.
+- Inputs wait in order until they're read, and there's no limit on how many.
 - Patch sets don't add up. To keep earlier corrections, include them in the new plan.
 - A plan that was made for other hardware is accepted if it fits this chip.
 - An instruction that halts, faults or waits for input has no effect and takes no cycles. The next run

@@ -57,7 +57,7 @@ pub fn Plan.new(
   }
 
   // Corrections that can be made to fit are never turned away, and no other choice of addresses for
-  // the comparators would take less spare memory.
+  // the comparators would take less spare memory, given that each diversion has its own.
   claim every rival: List<Span> {
     if are_valid(corrections, firmware.words.size)
         and covers_changes(rival, firmware, corrections)

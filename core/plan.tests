@@ -22,6 +22,20 @@ test "a long correction is spread over several comparators" {
   expect plan.registers.size == 3 and plan.spare.size == 64
 }
 
+expect Hardware {} == Hardware { comparators: 8, spare_words: 128, longest_diversion: 32 }
+
+test "each diversion has its own spare words, even if another has the same ones" {
+  plan = Plan(counting(99), [fix(1, [7, 7]), fix(90, [7, 7])], Hardware { comparators: 2 })
+  expect plan.spare == [7, 7, 7, 7]
+}
+
+test "a diversion doesn't wrap round from the last address to the first" {
+  corrections = [fix(0xffff, [7]), fix(0, [7])]
+  expect Plan(counting(65_536), corrections, Hardware {
+    comparators: 1,
+  }) fails DoesNotFit.needs_comparators(2)
+}
+
 test "corrections that are wrong or don't fit get no plan" {
   hardware = Hardware { comparators: 1, spare_words: 2 }
   expect Plan(counting(9), [fix(9, [0])]) fails BadCorrection.outside_image(0)
