@@ -58,22 +58,51 @@ Build it with `stet build demo/main.stet -o tmp/demo`, and run `tmp/demo`.
   longest diversion (1 to 256 words, by default 32).
 
 ## What's proved
+The claims about running compare the chip with core/model.stet, a short model of a processor that has
+no patches. `stet prove --list-claims` lists them all.
+
+**Plans**
 - With a plan, every address holds just what it would in the corrected image: each correction's
-  words, and the original word everywhere else.
+  words, and the original word everywhere else. Its registers are in order of address, and no two
+  match the same one.
 - A plan stays within the comparators, spare memory and diversion length that it was made for, and a
   machine never holds a plan that exceeds its own.
-- An install succeeds exactly when the plan fits and was made for the same firmware. Then the
-  machine's decoded code is rebuilt from that plan alone, and otherwise nothing changes. Neither way
-  touches the program counter, registers, RAM or queued inputs.
+- Corrections are refused only if one goes past the image's end, if two disagree, or if no choice of
+  substitutions and diversions fits the hardware. No other choice that fits takes less spare memory.
+  That's among choices in which each diversion has its own spare words, and doesn't wrap round to
+  address 0.
+
+**Machines**
+- An install succeeds exactly when the plan fits and was made for the same firmware. Then the machine
+  runs that plan alone, and otherwise nothing changes. Neither way touches the program counter,
+  registers, RAM or queued inputs, and no other method changes the plan.
+- A run of any length computes just what the model would with the plan's words as its ROM. It has the
+  same outputs and reason for stopping, and leaves the same program counter, registers, RAM and unread
+  inputs. `feed` adds to the end of the queue, and loses nothing.
+- A report is exact. It has a cycle for each fetch of each instruction that was completed, one more
+  for each of those fetches that the plan diverts, and the size of the plan's spare memory.
+- However a run is cut into pieces, their reports add up to that of the same run made whole, and they
+  leave the machine the same.
+- A new machine that's been patched differs from one that's made with the corrected image only in its
+  added cycles and spare memory, and not in what it computes.
+
+**The whole package**
+- `patchrom.run` reports what the model would do with the corrected image and those inputs, with the
+  plan's added cycles and spare memory. It fails only if `Firmware` or `Plan` would.
+- No image, corrections or inputs cause a panic, and planning and running always end. That assumes
+  that memory doesn't run out.
 
 ## What's only tested
-- That the interpreter decodes and runs those words correctly, and counts their cycles. It's compared
-  with a plain processor that checks each fetch against each register, and with one that runs the
-  corrected image, on random firmware that's paused and patched as it runs.
-- That the planner accepts whatever can fit, and uses the least spare memory. It's compared with a
-  search of every grouping of up to 12 changed words.
-- That no image, corrections or inputs cause a panic. Indexes and counters that aren't proved safe are
-  checked at run time.
+- That the model and the table of opcodes are the instruction set that core/isa.stet describes. The
+  chip is compared with a second plain processor, which has its own opcodes and checks each fetch
+  against each register, on random firmware that's paused and patched as it runs.
+- What a refusal says: which case of `BadImage`, `BadCorrection`, `DoesNotFit` or `Refusal` it is, its
+  number and its message. `DoesNotFit`'s numbers are compared with a search of every grouping of up to
+  12 changed words, and with a plain planner for up to 59 changed words and 32 comparators.
+- That `Op.encode` and `assemble` write the words and bytes that the chip reads.
+
+## What's checked at run time
+A caller's own mistakes panic, such as a `Hardware` field that's out of range. NOTES.md lists them.
 
 ## Speed
 bench/main.stet times the largest job, a full ROM with 8,192 changed words in 32 diversions. On one

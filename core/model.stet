@@ -1,6 +1,6 @@
 // What an image computes. The claims compare the real chip with this processor, which has no patch
 // registers, decodes nothing ahead of time and keeps no clock. It only lists the addresses that it
-// fetches. It's never built, and it shares no function with the interpreter.
+// fetches. It's never built, and all that it shares with the interpreter is the table of opcodes.
 
 import ./cpu { Stop }
 import ./isa { address_count, register_count }
