@@ -36,6 +36,12 @@ test "a refusal says what's wrong" {
   expect "{Refusal.exceeds_hardware}" == "the plan needs more patch hardware than this chip has"
 }
 
+test "a message counts one byte or word in the singular" {
+  expect message([1], []) == "an image of 1 byte ends partway through a word"
+  expect "{PatchRegister.divert(Diversion { address: 9, size: 1, spare_at: 0 })}"
+    == "divert 1 word from 0x0009 to spare word 0"
+}
+
 test "no input makes it panic" (
   words: List<u16>,
   corrections: List<Correction>,
