@@ -8,7 +8,7 @@ pub type BadImage = odd_size(Size) | too_large(Size)
 BadImage is Shown {
   fn text(self) -> Text {
     match self {
-      :odd_size(size) => "an image of {size} bytes ends partway through a word"
+      :odd_size(size) => "an image of {size.with_noun("byte")} ends partway through a word"
       :too_large(size) => "an image of {size} bytes doesn't fit in {address_count} words of ROM"
     }
   }

@@ -18,8 +18,8 @@ PatchRegister is Shown {
   fn text(self) -> Text {
     match self {
       :substitute(one) => "substitute 0x{one.word.hex(4)} at 0x{one.address.hex(4)}"
-      :divert(range) =>
-        "divert {range.size} words from 0x{range.address.hex(4)} to spare word {range.spare_at}"
+      :divert(Diversion { address, size, spare_at }) =>
+        "divert {size.with_noun("word")} from 0x{address.hex(4)} to spare word {spare_at}"
     }
   }
 }
