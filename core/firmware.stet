@@ -24,6 +24,10 @@ pub fn Firmware.new(image: [u8]) -> Firmware fails BadImage {
     }
   }
 
+  // A refusal's reason is true.
+  claim if fails :odd_size(size) { size == image.size and size % 2 == 1 }
+  claim if fails :too_large(size) { size == image.size and size > 131_072 }
+
   if image.size % 2 == 1 { fail :odd_size(image.size) }
   if image.size > 2 * address_count { fail :too_large(image.size) }
   Firmware { words: List.filled_by(image.size / 2, address => image.load_be16(2 * address)) }
@@ -86,11 +90,27 @@ spec fn Correction.agrees_with(self, other: Correction) -> Bool {
   }
 }
 
+spec fn disagree_at(corrections: [Correction], address: Int) -> Bool {
+  any one in corrections {
+    one.covers(address) and any other in corrections {
+      other.covers(address)
+        and one.words[address - one.address] != other.words[address - other.address]
+    }
+  }
+}
+
 // Returns the firmware that the chip should have been made with. Corrections may come in any order,
 // and may overlap where they agree.
 pub fn Firmware.corrected(self, corrections: [Correction]) -> Firmware fails BadCorrection {
   claim succeeds == are_valid(corrections, @words.size)
   claim if succeeds { is_corrected(@words, corrections, result.words) }
+
+  // A refusal never sends the caller to a correction or an address that has nothing wrong with it.
+  claim if fails :outside_image(position) {
+    corrections.get(position) is some(stray) and stray.address + stray.words.size > @words.size
+  }
+
+  claim if fails :conflict(address) { disagree_at(corrections, address) }
 
   var words = copy @words
   for position, correction in corrections {
@@ -100,6 +120,15 @@ pub fn Firmware.corrected(self, corrections: [Correction]) -> Firmware fails Bad
 
     invariant if are_valid(corrections, @words.size) {
       every earlier in corrections[..position] { is_in_place(earlier, words) }
+    }
+
+    // A word that has been written to holds what one of the corrections gave it.
+    invariant every address, word in words {
+      if any earlier in corrections[..position] { earlier.covers(address) } {
+        any earlier in corrections[..position] {
+          earlier.covers(address) and earlier.words[address - earlier.address] == word
+        }
+      }
     }
 
     start = Int(correction.address)

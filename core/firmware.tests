@@ -20,6 +20,12 @@ expect corrected([fix(0, [5, 6]), fix(1, [6, 7])]) == [5, 6, 7, 13]
 expect corrected([fix(0, [5]), fix(3, [6, 7])]) fails :outside_image(1)
 expect corrected([fix(0xffff, [5, 6])]) fails :outside_image(0)
 expect corrected([fix(0, [5, 6]), fix(1, [7])]) fails :conflict(1)
+expect corrected([fix(0, [5]), fix(4, [6]), fix(1, [7])]) fails :outside_image(1)
 
 // A correction that asks for the original word has still had its say.
 expect corrected([fix(1, [11]), fix(1, [7])]) fails :conflict(1)
+
+test "a conflict is reported where it is, even at the end of a full ROM" {
+  full = Firmware { words: List.filled(65_536, u16(0)) }
+  expect full.corrected([fix(0xfffd, [1, 2, 3]), fix(0xfffe, [2, 4])]) fails :conflict(0xffff)
+}

@@ -46,6 +46,10 @@ pub fn Machine.install(edit self, take plan: Plan) fails Refusal {
   claim if fails { identical(self, old self) } else { @plan == old plan }
   claim identical(@cpu, old @cpu)
 
+  // A refusal's reason is true.
+  claim if fails :other_firmware { old plan.firmware != @plan.firmware }
+  claim if fails :exceeds_hardware { not (old plan).stays_within(@hardware) }
+
   if plan.firmware != @plan.firmware { fail :other_firmware }
   if not plan.fits(@hardware) { fail :exceeds_hardware }
   @code = Code(plan)
