@@ -54,6 +54,9 @@ internal fn group(changed: [u16], hardware: Hardware) -> List<Span> fails DoesNo
     }
   }
 
+  // A refusal asks for more than the chip has, and for just as much as it would take.
+  claim if fails DoesNotFit(reason) { is_shortfall(reason, changed, hardware) }
+
   comparators = fewest_spans(changed, hardware.longest_diversion)
   if comparators > hardware.comparators { fail :needs_comparators(comparators) }
   spans = cheapest_spans(changed, hardware)
@@ -256,6 +259,36 @@ internal spec fn have_room(spans: [Span], hardware: Hardware) -> Bool {
   spans.size <= hardware.comparators
     and spare_words_of(spans) <= hardware.spare_words
     and are_short(spans, hardware.longest_diversion)
+}
+
+// Whether the hardware has less than the reason asks for, and that's the least that would do.
+internal spec fn is_shortfall(reason: DoesNotFit, changed: [u16], hardware: Hardware) -> Bool {
+  longest = hardware.longest_diversion
+  match reason {
+    :needs_comparators(count) => count > hardware.comparators
+      and can_cover(changed, count, longest)
+      and not can_cover(changed, count - 1, longest)
+    :needs_spare_words(count) => count > hardware.spare_words
+      and can_fit(changed, hardware, count)
+      and not can_fit(changed, hardware, count - 1)
+  }
+}
+
+// Whether this many comparators would do, with unlimited spare memory.
+spec fn can_cover(changed: [u16], comparators: Int, longest: Int) -> Bool {
+  any spans: List<Span> {
+    all_covered(changed, spans) and spans.size <= comparators and are_short(spans, longest)
+  }
+}
+
+// Whether the hardware would do if it had this much spare memory.
+spec fn can_fit(changed: [u16], hardware: Hardware, spare_words: Int) -> Bool {
+  any spans: List<Span> {
+    all_covered(changed, spans)
+      and spans.size <= hardware.comparators
+      and spare_words_of(spans) <= spare_words
+      and are_short(spans, hardware.longest_diversion)
+  }
 }
 
 // This and `are_short` don't call Span's methods, so that a slip in one of those can't hide.

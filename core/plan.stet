@@ -68,6 +68,12 @@ pub fn Plan.new(
 
   claim (fails BadCorrection) == not are_valid(corrections, firmware.words.size)
 
+  // A refusal asks for just as many comparators or spare words as the changed words would take.
+  claim if fails DoesNotFit(reason) {
+    changed = differences(firmware.words, firmware.corrected(corrections).words)
+    grouping.is_shortfall(reason, changed, hardware)
+  }
+
   corrected = firmware.corrected(corrections)
   spans = grouping.group(differences(firmware.words, corrected.words), hardware)
   plan = lay_out(firmware, spans, corrected.words)

@@ -54,6 +54,15 @@ test "the largest plan fills the hardware, up to the last address" {
   expect plan.words_seen() == counting(57_344).words + List.filled(8192, u16(0))
 }
 
+test "a refusal says all that's needed, however far that's beyond the chip" {
+  everything = [fix(0, List.filled_by(65_536, address => ~u16(address)))]
+  expect Plan(counting(65_536), everything) fails DoesNotFit.needs_comparators(2048)
+
+  widest = Hardware { comparators: 32, spare_words: 8191, longest_diversion: 256 }
+  corrections = [fix(1, List.filled(8192, u16(0)))]
+  expect Plan(counting(65_536), corrections, widest) fails DoesNotFit.needs_spare_words(8192)
+}
+
 type Address = u16 where it < 40
 
 test "a plan shows the corrected image, and stays within the hardware" (changes: List<Address>) {

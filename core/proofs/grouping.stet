@@ -2,12 +2,6 @@
 
 part of grouping
 
-spec fn can_cover(changed: [u16], comparators: Int, longest: Int) -> Bool {
-  any spans: List<Span> {
-    all_covered(changed, spans) and spans.size <= comparators and are_short(spans, longest)
-  }
-}
-
 // No span can cover two of these addresses.
 spec fn are_apart(addresses: [u16], longest: Int) -> Bool {
   every j in 0..addresses.size {
