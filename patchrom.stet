@@ -38,7 +38,13 @@ pub type Stop = cpu.Stop
 pub type Fault = cpu.Fault
 
 // Returns the bytes of an image that has these instructions and tables, one after another.
-pub fn assemble(parts: [List<u16>]) -> List<u8> { firmware.assemble(parts) }
+pub fn assemble(parts: [List<u16>]) -> List<u8> {
+  // If the words fit in ROM, the chip reads back just those.
+  spec words = parts.flat_map(part => part)
+  claim if words.size <= 65_536 { Firmware(result) returns rom and rom.words == words }
+
+  firmware.assemble(parts)
+}
 
 // Plans the corrections, installs them in a new machine and runs it. To see the plan, or to patch a
 // machine that's already running, use Plan and Machine.

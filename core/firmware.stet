@@ -18,11 +18,7 @@ pub type Firmware { pub readonly words: List<u16> } where words.size <= address_
 
 pub fn Firmware.new(image: [u8]) -> Firmware fails BadImage {
   claim fails == (image.size % 2 == 1 or image.size > 131_072)
-  claim if succeeds {
-    2 * result.words.size == image.size and every address, word in result.words {
-      word == 256 * Int(image[2 * address]) + image[2 * address + 1]
-    }
-  }
+  claim if succeeds { is_image_of(image, result.words) }
 
   // A refusal's reason is true.
   claim if fails :odd_size(size) { size == image.size and size % 2 == 1 }
@@ -35,12 +31,20 @@ pub fn Firmware.new(image: [u8]) -> Firmware fails BadImage {
 
 // Returns the bytes of an image that has these instructions and tables, one after another.
 pub fn assemble(parts: [List<u16>]) -> List<u8> {
+  claim is_image_of(result, parts.flat_map(part => part))
+
   var image = List<u8>()
   for part in parts {
     for word in part { image.put_be16(word) }
   }
 
   image
+}
+
+spec fn is_image_of(image: [u8], words: [u16]) -> Bool {
+  2 * words.size == image.size and every address, word in words {
+    word == 256 * Int(image[2 * address]) + image[2 * address + 1]
+  }
 }
 
 // Words that replace those from an address on. Addresses count words, and not bytes.

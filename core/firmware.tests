@@ -8,6 +8,9 @@ test "an assembled image reads back as the same words" (first: List<u16>, second
   expect Firmware(assemble([first, second])).words == first + second
 }
 
+// An image that's too large isn't cut down to fit.
+expect Firmware(assemble([List.filled(70_000, u16(1))])) fails :too_large(140_000)
+
 fn corrected(corrections: [Correction]) -> List<u16> {
   Firmware { words: [10, 11, 12, 13] }.corrected(corrections).words
 }

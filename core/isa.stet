@@ -44,6 +44,10 @@ pub table Op  | opcode: u8 | size: u8 {
 pub fn Op.encode(self, a: RegisterNumber = 0, b: RegisterNumber = 0, n: u16 = 0) -> List<u16> {
   require @size == 2 or n == 0
 
+  // The chip reads back this instruction, with all that it was given.
+  claim result.size == @size and decode(result[0]) == (some(self), a, b)
+  claim n == (result.get(1) else 0)
+
   first = (u16(@opcode) << 8) | (u16(a) << 4) | u16(b)
   if @size == 2 { [first, n] } else { [first] }
 }
