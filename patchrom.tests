@@ -42,6 +42,21 @@ test "a message counts one byte or word in the singular" {
     == "divert 1 word from 0x0009 to spare word 0"
 }
 
+test "a call that's given no hardware keeps to the default chip's limits" {
+  bytes = assemble([List.filled(300, u16(0))])
+  rom = Firmware(bytes)
+  expect Machine(rom).hardware == Hardware {}
+
+  nine_apart = List.filled_by(9, i => fix(u16(32 * i), [1]))
+  expect Plan(rom, nine_apart) fails DoesNotFit.needs_comparators(9)
+  expect run(bytes, nine_apart, [], 0) fails DoesNotFit.needs_comparators(9)
+
+  // Five diversions take all but the three words that are substituted.
+  too_long = [fix(0, List.filled(133, u16(1)))]
+  expect Plan(rom, too_long) fails DoesNotFit.needs_spare_words(130)
+  expect run(bytes, too_long, [], 0) fails DoesNotFit.needs_spare_words(130)
+}
+
 test "no input makes it panic" (
   words: List<u16>,
   corrections: List<Correction>,
