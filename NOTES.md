@@ -5,19 +5,28 @@
   here a correction only overwrites words. A longer fix has to jump to unused words in the image.
 - **Should a patch set be refused while the machine is partway through the code that it changes?**
   It isn't. The machine carries on from the same address, as if its ROM had been swapped. Only the
-  caller knows which points in its firmware are safe, so it chooses when to install.
+  caller knows which points in its firmware are safe, so it chooses when to install. A bad choice can
+  do what neither image would: pause between two `nop`s, correct them to one `set`, and its operand is
+  run as an instruction. Refusing while pc is inside a correction would stop that, but it would miss
+  a return address that points there, and would turn away some patches for a machine that's stuck.
 - **Is spare memory or time the scarcer?** The planner saves spare memory. It doesn't know which
-  code runs most, so another plan that fits might add fewer cycles.
+  code runs most, so another plan that fits might add fewer cycles. To save one spare word, it will
+  divert a busy loop, which then takes twice as long. The caller could say which addresses are busy.
 - **May two diversions share spare words?** They don't, even if they hold the same words. So the same
   fix in two places takes twice the memory, and may be refused where sharing would have made it fit.
-  Rule 4 is taken to be about plans in which each diversion has its own words.
+- **May a diversion wrap round from address 0xffff to 0?** It doesn't, though an instruction can. So
+  a change at each end of a full ROM takes two comparators, and a chip with one refuses it.
+- **Should `Op.encode` refuse a register that the instruction doesn't use?** It doesn't, since the chip
+  ignores those fields. So if the label `n:` is left out, `Op.jump.encode(8)` goes to address 0.
+  It could panic, as it does for an `n` that has no word to go in.
 
 ## Rules that must always hold
 1. Patched firmware computes just what the corrected image would, and sees the same addresses. Only
-   its timing differs.
+   its timing differs. After a patch in service, that's from the state that the machine was in.
 2. A plan never needs more comparators or spare memory than the chip has, or a longer diversion.
 3. A patch set takes effect all at once, between two instructions. If it's refused, nothing changes.
 4. Corrections that can be made to fit are never turned away, and no spare memory is wasted on them.
+   That's among plans whose diversions neither share spare words nor wrap round.
 5. A plan never goes into a chip that has different firmware.
 6. The outputs, spare memory and added cycles that I'm told of are exact, however often I pause.
 
@@ -25,7 +34,6 @@
 - Corrections may come in any order, and may overlap where they agree. If two disagree, or one goes
   past the image's end, all of them are refused.
 - A word that's "corrected" to what it already was needs no comparator.
-- A diversion never wraps round from address 0xffff to 0, though an instruction can.
 - Inputs wait in order until they're read, and there's no limit on how many.
 - Patch sets don't add up. To keep earlier corrections, include them in the new plan.
 - A plan that was made for other hardware is accepted if it fits this chip.

@@ -36,6 +36,10 @@ fn main() {
 }
 ```
 
+A machine carries on from the same address after an install, and nothing checks that this is safe. So
+patch it at a point that means the same in both images, as this does while it waits for input at the
+top of its loop. Halfway through a corrected routine, it may do what neither image would.
+
 demo/main.stet corrects a geothermal wellhead controller, on chips with fewer and fewer comparators.
 Build it with `stet build demo/main.stet -o tmp/demo`, and run `tmp/demo`.
 

@@ -40,7 +40,8 @@ pub table Op  | opcode: u8 | size: u8 {
   if_at_least | 0x1a       | 2  // Go to n if a >= b.
 }
 
-// Returns the one or two words of an instruction.
+// Returns the one or two words of an instruction. Label n, since `Op.jump.encode(8)` puts the 8 in
+// a, which a jump ignores, and goes to address 0.
 pub fn Op.encode(self, a: RegisterNumber = 0, b: RegisterNumber = 0, n: u16 = 0) -> List<u16> {
   require @size == 2 or n == 0
 

@@ -1,5 +1,6 @@
 expect Op.add.encode(1, 2) == [0x0312]
 expect Op.set.encode(15, n: 0xbeef) == [0x10f0, 0xbeef]
+expect Op.jump.encode(8) == [0x1580, 0]
 expect decode(0x1b00).0 is none and decode(0xffff).0 is none
 
 test "a second word is kept whole" (op: Op, n: u16) {

@@ -40,7 +40,8 @@ pub fn Machine.new(firmware: Firmware, hardware: Hardware = Hardware {}) -> Mach
 }
 
 // Replaces the whole patch set, from the next instruction on. The program keeps its place, its
-// registers, its RAM and its queued inputs.
+// registers, its RAM and its queued inputs. So install where that place means the same in the new
+// code: if pc is in the middle of a corrected instruction, its second word is run as an opcode.
 pub fn Machine.install(edit self, take plan: Plan) fails Refusal {
   claim succeeds == (old plan.firmware == old @plan.firmware and (old plan).stays_within(@hardware))
   claim if fails { identical(self, old self) } else { @plan == old plan }

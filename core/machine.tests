@@ -116,6 +116,15 @@ test "a patch repairs a machine that has faulted, and the empty plan undoes it" 
   expect machine.run(3).stop == :fault(:illegal_instruction(0xffff))
 }
 
+test "a patch doesn't move pc, even from the middle of a corrected instruction" {
+  var machine = chip_with([Op.nop.encode(), Op.nop.encode(), Op.halt.encode()])
+  _ = machine.run(1)
+  machine.patch(0, Op.set.encode(1, n: Op.output.encode(1)[0]))
+
+  // The operand is run as an instruction. Neither image would send anything from power-on.
+  expect machine.run(9).outputs == [0]
+}
+
 test "a plan that's refused leaves the earlier one at work" {
   firmware =
     Firmware(assemble([Op.set.encode(1, n: 1), Op.output.encode(1), List.filled(9, u16(0))]))
