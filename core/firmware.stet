@@ -118,14 +118,6 @@ pub fn Firmware.corrected(self, corrections: [Correction]) -> Firmware fails Bad
 
   var words = copy @words
   for position, correction in corrections {
-    invariant every earlier in corrections[..position] {
-      earlier.address + earlier.words.size <= words.size
-    }
-
-    invariant if are_valid(corrections, @words.size) {
-      every earlier in corrections[..position] { is_in_place(earlier, words) }
-    }
-
     // A word that has been written to holds what one of the corrections gave it.
     invariant every address, word in words {
       if any earlier in corrections[..position] { earlier.covers(address) } {

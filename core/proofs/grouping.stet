@@ -89,7 +89,6 @@ proof fn none_is_cheaper(
     if rival.find_where(span => span.covers(changed[n - 1])) is some(i)
         and changed.find_where(address => address >= rival[i].first) is some(from) {
       none_is_cheaper(rows, k - 1, changed, from, rival.without(i), longest)
-      prove is_cheapest_at(rows[k], n, rows[k - 1], changed, longest)
 
       // The table's span is the rival's, trimmed to the changes that it covers.
       prove cost_of(changed, from, n) <= rival[i].spare_words()
