@@ -61,6 +61,16 @@ pub fn run(
   // It's refused only if the image can't be read, or the corrections get no plan.
   claim succeeds == (Firmware(image) returns rom and Plan(rom, corrections, hardware) succeeds)
 
+  // It gives the reason that they did.
+  claim if fails BadImage(reason) { Firmware(image) fails reason }
+  claim if fails BadCorrection(reason) {
+    Plan(Firmware(image), corrections, hardware) fails BadCorrection(reason)
+  }
+
+  claim if fails DoesNotFit(reason) {
+    Plan(Firmware(image), corrections, hardware) fails DoesNotFit(reason)
+  }
+
   // It reports what the corrected image would do on a chip with no patches, plus a cycle for each
   // fetch that the plan diverts.
   claim if succeeds {

@@ -67,6 +67,7 @@ pub fn Plan.new(
   }
 
   claim (fails BadCorrection) == not are_valid(corrections, firmware.words.size)
+  claim if fails BadCorrection(reason) { firmware.corrected(corrections) fails reason }
 
   // A refusal asks for just as many comparators or spare words as the changed words would take.
   claim if fails DoesNotFit(reason) {
