@@ -75,6 +75,9 @@ no patches. `stet prove --list-claims` lists them all.
   substitutions and diversions fits the hardware. No other choice that fits takes less spare memory.
   That's among choices in which each diversion has its own spare words, and doesn't wrap round to
   address 0.
+- `DoesNotFit` asks for more than the hardware has, and for the least that would do, among the same
+  choices: the fewest comparators given unlimited spare memory, or the least spare memory given the
+  comparators that there are.
 
 **Machines**
 - An install succeeds exactly when the plan fits and was made for the same firmware. Then the machine
@@ -93,6 +96,10 @@ no patches. `stet prove --list-claims` lists them all.
 **The whole package**
 - `patchrom.run` reports what the model would do with the corrected image and those inputs, with the
   plan's added cycles and spare memory. It fails only if `Firmware` or `Plan` would.
+- The chip reads back the instruction, registers and `n` that `Op.encode` was given, and the words
+  that `assemble` was given, if they fit in ROM.
+- The reason in a `BadImage`, `BadCorrection` or `Refusal` is true, and so is the size, correction or
+  address that it names.
 - No image, corrections or inputs cause a panic, and planning and running always end. That assumes
   that memory doesn't run out.
 
@@ -100,15 +107,13 @@ no patches. `stet prove --list-claims` lists them all.
 - That the model and the table of opcodes are the instruction set that core/isa.stet describes. The
   chip is compared with a second plain processor, which has its own opcodes and checks each fetch
   against each register, on random firmware that's paused and patched as it runs.
-- What a refusal says: which case of `BadImage`, `BadCorrection`, `DoesNotFit` or `Refusal` it is, its
-  number and its message. `DoesNotFit`'s numbers are compared with a search of every grouping of up to
-  12 changed words, and with a plain planner for up to 59 changed words and 32 comparators.
-- That `Op.encode` and `assemble` write the words and bytes that the chip reads.
+- The words of each refusal's message, and of a patch register's.
+- That `Machine`, `Plan` and `patchrom.run` use the default `Hardware` when they're given none.
 
 ## What's checked at run time
 A caller's own mistakes panic, such as a `Hardware` field that's out of range. NOTES.md lists them.
 
 ## Speed
 bench/main.stet times the largest job, a full ROM with 8,192 changed words in 32 diversions. On one
-x86-64 core it's planned in under 2 ms, is installed in 0.2 ms, and runs at about 750 million
-instructions a second.
+x86-64 core it's planned in 2 to 5 ms, is installed in under 0.5 ms, and runs at 340 to 750 million
+instructions a second, depending on the machine.
