@@ -63,3 +63,41 @@ pub fn pieces_add_up(start: Machine, pieces: [Size], total: Size) -> Bool {
 
   whole.run(total) == sum and whole == paused
 }
+
+// No install changes a correction that the machine is partway through, whether it's going in or
+// coming out, and a plan that fits is refused for nothing else. This goes by the corrections as
+// they were given, and not by what a plan keeps of them.
+pub fn installs_only_between_corrections(
+  start: Machine,
+  outgoing: [Correction],
+  incoming: [Correction],
+  planned_for: Hardware,
+) -> Bool {
+  spec firmware = start.plan.firmware
+  spec before = firmware.corrected(outgoing).words
+  spec after = firmware.corrected(incoming).words
+
+  proved require Plan(start.plan.firmware, outgoing, planned_for) returns installed
+    and start.plan == installed
+  claim if succeeds {
+    result
+      == (keeps_whole(outgoing, start.pc(), before, after)
+        and keeps_whole(incoming, start.pc(), before, after))
+  }
+
+  var machine = copy start
+  plan = Plan(start.plan.firmware, incoming, start.hardware)
+  machine.install(plan) catch _ { return false }
+  true
+}
+
+// Whether each correction that's been begun and not finished at pc reads the same in both images.
+spec fn keeps_whole(corrections: [Correction], pc: Int, before: [u16], after: [u16]) -> Bool {
+  every correction in corrections {
+    first = Int(correction.address)
+    last = first + correction.words.size - 1
+    if first < pc <= last {
+      every address in first..=last { before.get(address) == after.get(address) }
+    }
+  }
+}
