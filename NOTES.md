@@ -3,12 +3,6 @@
 ## Open questions
 - **Can a correction make the code longer?** SPEC.md says that patched code keeps its addresses, so
   here a correction only overwrites words. A longer fix has to jump to unused words in the image.
-- **Should a patch set be refused while the machine is partway through the code that it changes?**
-  It isn't. The machine carries on from the same address, as if its ROM had been swapped. Only the
-  caller knows which points in its firmware are safe, so it chooses when to install. A bad choice can
-  do what neither image would: pause between two `nop`s, correct them to one `set`, and its operand is
-  run as an instruction. Refusing while pc is inside a correction would stop that, but it would miss
-  a return address that points there, and would turn away some patches for a machine that's stuck.
 - **Is spare memory or time the scarcer?** The planner saves spare memory. It doesn't know which
   code runs most, so another plan that fits might add fewer cycles. To save one spare word, it will
   divert a busy loop, which then takes twice as long. The caller could say which addresses are busy.
@@ -29,6 +23,8 @@
    That's among plans whose diversions neither share spare words nor wrap round.
 5. A plan never goes into a chip that has different firmware.
 6. The outputs, spare memory and added cycles that I'm told of are exact, however often I pause.
+7. Unless I force it, no install changes a correction that the machine is partway through. An install
+   that fits the chip and its firmware is refused for nothing else. Forcing skips no other check.
 
 ## Other rules
 - Corrections may come in any order, and may overlap where they agree. If two disagree, or one goes
@@ -36,6 +32,10 @@
 - A word that's "corrected" to what it already was needs no comparator.
 - Inputs wait in order until they're read, and there's no limit on how many.
 - Patch sets don't add up. To keep earlier corrections, include them in the new plan.
+- A plan keeps its corrections as they were given. So two plans with the same registers and spare
+  words may guard different addresses, and are equal only if their lists of corrections are too.
+- An install that's refused for several reasons reports different firmware first, then too little
+  hardware, and then a correction that's under way.
 - A plan that was made for other hardware is accepted if it fits this chip.
 - An instruction that halts, faults or waits for input has no effect and takes no cycles. The next run
   tries it again, so a patch can revive a machine that has stopped.

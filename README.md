@@ -36,10 +36,6 @@ fn main() {
 }
 ```
 
-A machine carries on from the same address after an install, and nothing checks that this is safe. So
-patch it at a point that means the same in both images, as this does while it waits for input at the
-top of its loop. Halfway through a corrected routine, it may do what neither image would.
-
 demo/main.stet corrects a geothermal wellhead controller, on chips with fewer and fewer comparators.
 Build it with `stet build demo/main.stet -o tmp/demo`, and run `tmp/demo`.
 
@@ -49,9 +45,24 @@ Build it with `stet build demo/main.stet -o tmp/demo`, and run `tmp/demo`.
 | `Plan(firmware, corrections, hardware)` | Chooses the `registers` and the `spare` words, using the least spare memory | `BadCorrection`, or `DoesNotFit`, which says what's needed |
 | `Plan.empty(firmware)` | Makes the plan that removes all patches | |
 | `machine.install(plan)` | Replaces the whole patch set, before the next instruction | `Refusal` |
+| `machine.install(plan, force: true)` | Does so even partway through a correction | `Refusal`, for other firmware or too little hardware |
 | `machine.feed(words)` | Queues inputs | |
 | `machine.run(max_instructions)` | Carries on, and reports this run's outputs, cycles and added cycles, the spare memory in use and why it stopped | |
 | `machine.pc()`, `register(n)`, `ram(address)` | Show the machine's state | |
+
+## Patching a running machine
+A machine carries on from the same address after an install. So the install is refused with
+`:inside_correction(pc)` if pc is inside a correction, past its first word, and the chip would read any
+word of that correction differently afterward. That goes for the new plan's corrections and for the
+installed plan's, however the machine stopped. Each correction counts by itself, over all the words
+that you gave, even those that it leaves as they were. To guard a whole routine, give it as one
+correction.
+
+**The check has limits,** and past them the machine may do what neither image would.
+- It doesn't see a return address. While a corrected routine is calling another, pc is outside the
+  correction, and the install goes ahead.
+- It doesn't see a routine that you gave as separate corrections, even if they touch, overlap or share
+  a diversion. Between two of them, the install goes ahead.
 
 ## The chip
 - It has 16 registers, 65,536 words of RAM, and a separate ROM of up to 65,536 words. Addresses count
@@ -80,9 +91,11 @@ no patches. `stet prove --list-claims` lists them all.
   comparators that there are.
 
 **Machines**
-- An install succeeds exactly when the plan fits and was made for the same firmware. Then the machine
-  runs that plan alone, and otherwise nothing changes. Neither way touches the program counter,
-  registers, RAM or queued inputs, and no other method changes the plan.
+- An install succeeds exactly when the plan was made for the same firmware, fits, and either is forced
+  or changes no correction, of its own or of the installed plan, that the machine is partway through.
+  A refusal gives the first of those that fails. After a success the machine runs that plan alone, and
+  otherwise nothing changes. Neither way touches the program counter, registers, RAM or queued inputs,
+  and no other method changes the plan.
 - A run of any length computes just what the model would with the plan's words as its ROM. It has the
   same outputs and reason for stopping, and leaves the same program counter, registers, RAM and unread
   inputs. `feed` adds to the end of the queue, and loses nothing.

@@ -34,6 +34,8 @@ test "a refusal says what's wrong" {
 
   expect "{Refusal.other_firmware}" == "the plan was made for different firmware"
   expect "{Refusal.exceeds_hardware}" == "the plan needs more patch hardware than this chip has"
+  expect "{Refusal.inside_correction(26)}"
+    == "the machine is at 0x001a, partway through a correction that would change"
 }
 
 test "a message counts one byte or word in the singular" {

@@ -2,7 +2,7 @@
 // if the model processor had the instruction set wrong. The package's users can't import this file.
 
 import ./core/cpu { Report }
-import ./core/firmware { Correction, Firmware }
+import ./core/firmware { Correction, Firmware, keeps_whole }
 import ./core/grouping { Hardware }
 import ./core/isa { RegisterNumber }
 import ./core/machine { Machine, rom_of, state_of }
@@ -77,8 +77,6 @@ pub fn installs_only_between_corrections(
   spec before = firmware.corrected(outgoing).words
   spec after = firmware.corrected(incoming).words
 
-  proved require Plan(start.plan.firmware, outgoing, planned_for) returns installed
-    and start.plan == installed
   claim if succeeds {
     result
       == (keeps_whole(outgoing, start.pc(), before, after)
@@ -86,18 +84,8 @@ pub fn installs_only_between_corrections(
   }
 
   var machine = copy start
+  machine.install(Plan(start.plan.firmware, outgoing, planned_for), force: true)
   plan = Plan(start.plan.firmware, incoming, start.hardware)
   machine.install(plan) catch _ { return false }
   true
-}
-
-// Whether each correction that's been begun and not finished at pc reads the same in both images.
-spec fn keeps_whole(corrections: [Correction], pc: Int, before: [u16], after: [u16]) -> Bool {
-  every correction in corrections {
-    first = Int(correction.address)
-    last = first + correction.words.size - 1
-    if first < pc <= last {
-      every address in first..=last { before.get(address) == after.get(address) }
-    }
-  }
 }

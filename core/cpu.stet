@@ -27,7 +27,12 @@ pub data Report {
 data Slot { op: Op?, a: RegisterNumber = 0, b: RegisterNumber = 0, waits: u8 = 0, n: u16 = 0 }
 
 // The ROM as the processor sees it.
-internal type Code { words: List<u16>, diverted: List<Bool>, slots: List<Slot>, spare_words: Size }
+internal type Code {
+  internal readonly words: List<u16>,
+  diverted: List<Bool>,
+  slots: List<Slot>,
+  spare_words: Size,
+}
   claim @words.size <= address_count
     and @diverted.size == @words.size
     and @slots.size == @words.size

@@ -50,6 +50,9 @@ spec fn is_image_of(image: [u8], words: [u16]) -> Bool {
 // Words that replace those from an address on. Addresses count words, and not bytes.
 pub data Correction { address: u16, words: List<u16> }
 
+// The address after its last word.
+internal fn Correction.end(self) -> Int { @address + @words.size }
+
 // `outside_image` has the correction's position in the list, and `conflict` has an address.
 pub type BadCorrection = outside_image(Size) | conflict(u16)
 
@@ -99,6 +102,17 @@ spec fn disagree_at(corrections: [Correction], address: Int) -> Bool {
     one.covers(address) and any other in corrections {
       other.covers(address)
         and one.words[address - one.address] != other.words[address - other.address]
+    }
+  }
+}
+
+// Whether each correction that's been begun and not finished at pc reads the same in both images.
+pub spec fn keeps_whole(corrections: [Correction], pc: Int, before: [u16], after: [u16]) -> Bool {
+  every correction in corrections {
+    first = Int(correction.address)
+    last = first + correction.words.size - 1
+    if first < pc <= last {
+      every address in first..=last { before.get(address) == after.get(address) }
     }
   }
 }

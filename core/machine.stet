@@ -1,19 +1,22 @@
 // A chip with its firmware, which can be run a little at a time, and patched between runs.
 
 import ./cpu { Code, Cpu, Report, is_report_of }
-import ./firmware { Firmware }
+import ./firmware { Firmware, keeps_whole }
 import ./grouping { Hardware }
 import ./isa { RegisterNumber }
 import ./model { State }
 import ./plan { Plan }
 
-pub type Refusal = other_firmware | exceeds_hardware
+// `inside_correction` has the address that pc is at.
+pub type Refusal = other_firmware | exceeds_hardware | inside_correction(u16)
 
 Refusal is Shown {
   fn text(self) -> Text {
     match self {
       :other_firmware => "the plan was made for different firmware"
       :exceeds_hardware => "the plan needs more patch hardware than this chip has"
+      :inside_correction(pc) =>
+        "the machine is at 0x{pc.hex(4)}, partway through a correction that would change"
     }
   }
 }
@@ -40,20 +43,36 @@ pub fn Machine.new(firmware: Firmware, hardware: Hardware = Hardware {}) -> Mach
 }
 
 // Replaces the whole patch set, from the next instruction on. The program keeps its place, its
-// registers, its RAM and its queued inputs. So install where that place means the same in the new
-// code: if pc is in the middle of a corrected instruction, its second word is run as an opcode.
-pub fn Machine.install(edit self, take plan: Plan) fails Refusal {
-  claim succeeds == (old plan.firmware == old @plan.firmware and (old plan).stays_within(@hardware))
+// registers, its RAM and its queued inputs. So it's refused if pc is past the first word of a
+// correction that would change, in this plan or the one that's installed. `force` skips that check
+// alone, and then the program may do what neither image would.
+pub fn Machine.install(edit self, take plan: Plan, force: Bool = false) fails Refusal {
+  spec is_same_firmware = old plan.firmware == old @plan.firmware
+  spec has_room = (old plan).stays_within(old @hardware)
+  spec before = rom_of(old self)
+  spec after = (old plan).words_seen()
+  spec is_safe = keeps_whole(old @plan.corrections, old @cpu.pc, before, after)
+    and keeps_whole(old plan.corrections, old @cpu.pc, before, after)
+
+  claim succeeds == (is_same_firmware and has_room and (is_safe or force))
   claim if fails { identical(self, old self) } else { @plan == old plan }
   claim identical(@cpu, old @cpu)
 
-  // A refusal's reason is true.
-  claim if fails :other_firmware { old plan.firmware != @plan.firmware }
-  claim if fails :exceeds_hardware { not (old plan).stays_within(@hardware) }
+  // A refusal gives the first reason that's true.
+  claim if fails :other_firmware { not is_same_firmware }
+  claim if fails :exceeds_hardware { is_same_firmware and not has_room }
+  claim if fails :inside_correction(at) { is_same_firmware and has_room and at == @cpu.pc }
 
   if plan.firmware != @plan.firmware { fail :other_firmware }
   if not plan.fits(@hardware) { fail :exceeds_hardware }
-  @code = Code(plan)
+
+  code = Code(plan)
+  pc = @cpu.pc
+  is_torn =
+    @plan.is_torn_at(pc, @code.words, code.words) or plan.is_torn_at(pc, @code.words, code.words)
+  if is_torn and not force { fail :inside_correction(pc) }
+
+  @code = code
   @plan = plan
 }
 

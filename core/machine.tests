@@ -116,10 +116,11 @@ test "a patch repairs a machine that has faulted, and the empty plan undoes it" 
   expect machine.run(3).stop == :fault(:illegal_instruction(0xffff))
 }
 
-test "a patch doesn't move pc, even from the middle of a corrected instruction" {
+test "a forced patch doesn't move pc, even from the middle of a corrected instruction" {
   var machine = chip_with([Op.nop.encode(), Op.nop.encode(), Op.halt.encode()])
   _ = machine.run(1)
-  machine.patch(0, Op.set.encode(1, n: Op.output.encode(1)[0]))
+  fix = Correction { address: 0, words: Op.set.encode(1, n: Op.output.encode(1)[0]) }
+  machine.install(Plan(machine.plan.firmware, [fix], machine.hardware), force: true)
 
   // The operand is run as an instruction. Neither image would send anything from power-on.
   expect machine.run(9).outputs == [0]

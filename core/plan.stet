@@ -1,6 +1,6 @@
 // Plans: what to load into the patch registers and the spare memory.
 
-import ./firmware { BadCorrection, Correction, Firmware, are_valid, is_corrected }
+import ./firmware { BadCorrection, Correction, Firmware, are_valid, is_corrected, keeps_whole }
 import ./grouping { DiversionSize, DoesNotFit, Hardware, Span }
 import ./isa
 
@@ -25,12 +25,14 @@ PatchRegister is Shown {
 }
 
 // A plan keeps the firmware that it was made for, since its diversions hold copies of that
-// firmware's words.
+// firmware's words. It keeps the corrections as they were given, since an install guards each one.
 pub type Plan {
   pub readonly firmware: Firmware,
+  pub readonly corrections: List<Correction>,
   pub readonly registers: List<PatchRegister>,
   pub readonly spare: List<u16>,
 }
+  claim every correction in @corrections { correction.end() <= @firmware.words.size }
   claim every register in @registers { register.is_in_bounds(@firmware.words.size, @spare.size) }
 
   // The registers are in order of address, and no two match the same one.
@@ -53,7 +55,9 @@ pub fn Plan.new(
   }
 
   claim if succeeds {
-    result.stays_within(hardware) and result.firmware == firmware
+    result.stays_within(hardware)
+      and result.firmware == firmware
+      and result.corrections == corrections
   }
 
   // Corrections that can be made to fit are never turned away, and no other choice of addresses for
@@ -77,7 +81,7 @@ pub fn Plan.new(
 
   corrected = firmware.corrected(corrections)
   spans = grouping.group(differences(firmware.words, corrected.words), hardware)
-  plan = lay_out(firmware, spans, corrected.words)
+  plan = lay_out(firmware, corrections, spans, corrected.words)
   prove plan.words_seen() == corrected.words
   plan
 }
@@ -85,9 +89,9 @@ pub fn Plan.new(
 // The plan that patches nothing. Installing it takes a chip back to its original firmware.
 pub fn Plan.empty(firmware: Firmware) -> Plan {
   claim result.firmware == firmware and result.words_seen() == firmware.words
-  claim result.registers.is_empty() and result.spare.is_empty()
+  claim result.corrections.is_empty() and result.registers.is_empty() and result.spare.is_empty()
 
-  Plan { firmware, registers: [], spare: [] }
+  Plan { firmware, corrections: [], registers: [], spare: [] }
 }
 
 // Whether a chip with this hardware has room for the plan.
@@ -115,11 +119,13 @@ fn differences(before: [u16], after: [u16]) -> List<u16> {
   addresses
 }
 
-fn lay_out(firmware: Firmware, spans: [Span], corrected: [u16]) -> Plan {
+fn lay_out(firmware: Firmware, corrections: [Correction], spans: [Span], corrected: [u16]) -> Plan {
   require corrected.size == firmware.words.size
+  proved require are_valid(corrections, firmware.words.size)
   proved require grouping.are_in_order(spans)
   proved require every span in spans { span.last < corrected.size and span.size() <= 256 }
-  claim result.firmware == firmware and result.registers.size == spans.size
+  claim result.firmware == firmware and result.corrections == corrections
+  claim result.registers.size == spans.size
   claim result.spare.size == grouping.spare_words_of(spans)
   claim every i, register in result.registers {
     if register is :divert(range) { range.size == spans[i].size() }
@@ -142,7 +148,7 @@ fn lay_out(firmware: Firmware, spans: [Span], corrected: [u16]) -> Plan {
     }
   }
 
-  Plan { firmware, registers, spare }
+  Plan { firmware, corrections, registers, spare }
 }
 
 // Returns the word that a fetch gets from each address.
@@ -161,6 +167,16 @@ internal fn Plan.words_seen(self) -> List<u16> {
   }
 
   words
+}
+
+// Whether going from one ROM to the other changes a correction that pc is partway through.
+internal fn Plan.is_torn_at(self, pc: u16, before: [u16], after: [u16]) -> Bool {
+  require before.size == @firmware.words.size, after.size == before.size
+  claim result == not keeps_whole(@corrections, pc, before, after)
+
+  @corrections.any(one => {
+    one.address < pc < one.end() and before[one.address..one.end()] != after[one.address..one.end()]
+  })
 }
 
 // Returns whether a fetch from each address is diverted.

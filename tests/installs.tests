@@ -1,6 +1,6 @@
 // Installs into a machine that's partway through its firmware.
 
-import patchrom { Correction, Firmware, Machine, Op, Plan, assemble }
+import patchrom { Correction, Firmware, Hardware, Machine, Op, Plan, assemble }
 
 // Sends 20 for a reading of 10, which should have been 37.
 fn routine() -> Firmware {
@@ -29,7 +29,7 @@ test "a routine isn't corrected halfway through, and is once it has ended" {
   var machine = Machine(routine())
   start_reading(edit machine, 3)
   plan = Plan(routine(), [fix])
-  expect machine.install(plan) fails _
+  expect machine.install(plan) fails :inside_correction(4)
   expect machine.plan == Plan.empty(routine())
 
   report = machine.run(99)
@@ -44,10 +44,73 @@ test "a correction's operand isn't run as an instruction" {
   plan = Plan(firmware, [Correction { address: 0, words: Op.set.encode(1, n: 0x0f10) }])
   var machine = Machine(firmware)
   _ = machine.run(1)
-  expect machine.install(plan) fails _
+  expect machine.install(plan) fails :inside_correction(1)
 
   report = machine.run(99)
   expect report.outputs.is_empty() and report.stop == :halted
   machine.install(plan)
   expect machine.pc() == 2
+}
+
+test "a correction isn't guarded at its first word, or after its last" {
+  cases: List<(Size, u16, Bool, u16)> = [(1, 1, true, 37), (2, 3, false, 20), (4, 6, true, 20)]
+  for (instructions, pc, is_installed, sent) in cases {
+    var machine = Machine(routine())
+    start_reading(edit machine, instructions)
+    expect machine.pc() == pc
+    if is_installed {
+      machine.install(Plan(routine(), [fix]))
+    } else {
+      expect machine.install(Plan(routine(), [fix])) fails :inside_correction(3)
+    }
+
+    expect machine.run(99).outputs == [sent]
+  }
+}
+
+test "a correction that's under way can't be taken out, but can be kept while another goes in" {
+  var machine = Machine(routine())
+  machine.install(Plan(routine(), [fix]))
+  start_reading(edit machine, 3)
+  expect machine.install(Plan.empty(routine())) fails :inside_correction(4)
+
+  machine.install(Plan(routine(), [fix, Correction { address: 6, words: Op.output.encode(2) }]))
+  expect machine.run(99).outputs == [3]
+}
+
+test "separate corrections aren't guarded as one, even if they share a diversion" {
+  var machine = Machine(routine(), Hardware { comparators: 1 })
+  start_reading(edit machine, 3)
+  halves = [Correction { address: 2, words: [3] }, Correction { address: 5, words: [7] }]
+  machine.install(Plan(routine(), halves, machine.hardware))
+
+  report = machine.run(99)
+  expect report.outputs == [27] and report.added_cycles == 2 and report.spare_words_used == 4
+}
+
+test "other firmware and too little hardware are reported first, and can't be forced" {
+  var machine = Machine(routine(), Hardware { comparators: 1 })
+  start_reading(edit machine, 3)
+  longer = Firmware(assemble([routine().words, Op.halt.encode()]))
+  force = each(false, true)
+  expect machine.install(Plan(routine(), [fix]), force) fails :exceeds_hardware
+  expect machine.install(Plan(longer, [fix]), force) fails :other_firmware
+}
+
+test "a machine that's stuck inside a correction takes it only by force" {
+  firmware = Firmware(assemble([
+    Op.nop.encode(),
+    Op.divide.encode(1, 2),
+    Op.output.encode(1),
+    Op.halt.encode(),
+  ]))
+
+  var machine = Machine(firmware)
+  expect machine.run(99).stop == :fault(:divide_by_zero) and machine.pc() == 1
+  plan = Plan(firmware, [Correction { address: 0, words: Op.nop.encode() + Op.nop.encode() }])
+  expect machine.install(plan) fails :inside_correction(1)
+
+  machine.install(plan, force: true)
+  report = machine.run(99)
+  expect report.outputs == [0] and report.stop == :halted
 }
