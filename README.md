@@ -58,9 +58,35 @@ installed plan's, however the machine stopped. Each correction counts by itself,
 that you gave, even those that it leaves as they were. To guard a whole routine, give it as one
 correction.
 
+If it's refused, run on and try again:
+
+```stet
+// Returns whether the plan went in. What the machine sends in the meantime is added to `outputs`.
+fn install_soon(edit machine: Machine, plan: Plan, edit outputs: List<u16>) -> Bool {
+  // The machine may be in a loop that never leaves the correction, so the tries are limited.
+  for _ in 0..1000 {
+    machine.install(plan) catch :inside_correction(_) {
+      report = machine.run(1)
+      outputs.extend(report.outputs)
+      if report.stop != :paused { return false }
+      continue
+    }
+
+    return true
+  }
+
+  false
+}
+```
+
+A machine that needs input can be fed, and tried again. For one that's stuck inside a correction, use
+`machine.install(plan, force: true)`. It skips this check and no other, so it's up to you that pc's
+address makes sense in the new code.
+
 **The check has limits,** and past them the machine may do what neither image would.
 - It doesn't see a return address. While a corrected routine is calling another, pc is outside the
-  correction, and the install goes ahead.
+  correction, and the install goes ahead. `install_soon` would stop at just such a call, so run that
+  kind of firmware to a point that you know is safe, such as its wait for input.
 - It doesn't see a routine that you gave as separate corrections, even if they touch, overlap or share
   a diversion. Between two of them, the install goes ahead.
 

@@ -114,3 +114,48 @@ test "a machine that's stuck inside a correction takes it only by force" {
   report = machine.run(99)
   expect report.outputs == [0] and report.stop == :halted
 }
+
+// This is README.md's example.
+fn install_soon(edit machine: Machine, plan: Plan, edit outputs: List<u16>) -> Bool {
+  // The machine may be in a loop that never leaves the correction, so the tries are limited.
+  for _ in 0..1000 {
+    machine.install(plan) catch :inside_correction(_) {
+      report = machine.run(1)
+      outputs.extend(report.outputs)
+      if report.stop != :paused { return false }
+      continue
+    }
+
+    return true
+  }
+
+  false
+}
+
+test "running on and trying again installs at the end of the correction, and loses no output" {
+  var machine = Machine(routine()), outputs = List<u16>()
+  start_reading(edit machine, 2)
+  with_output = Correction { ..fix, words: fix.words + Op.output.encode(1) }
+  expect install_soon(edit machine, Plan(routine(), [with_output]), edit outputs)
+  expect machine.pc() == 7 and outputs == [20]
+
+  machine.feed([10])
+  expect machine.run(99).outputs == [37]
+}
+
+test "trying again gives up on a machine that halts, waits or loops inside the correction" {
+  stuck = each(Op.halt.encode(), Op.input.encode(1), Op.jump.encode(n: 1))
+  firmware = Firmware(assemble([Op.nop.encode(), stuck]))
+  var machine = Machine(firmware), outputs = List<u16>()
+  _ = machine.run(1)
+  plan = Plan(firmware, [Correction { address: 0, words: Op.here.encode(1) + stuck }])
+  expect not install_soon(edit machine, plan, edit outputs)
+}
+
+test "a return address inside a correction isn't seen" {
+  firmware = Firmware(assemble([Op.call.encode(15, n: 3), Op.halt.encode(), Op.jump_to.encode(15)]))
+  var machine = Machine(firmware)
+  _ = machine.run(1)
+  caller = Correction { address: 0, words: Op.call.encode(15, n: 3) + Op.nop.encode() }
+  expect machine.install(Plan(firmware, [caller])) succeeds
+}
