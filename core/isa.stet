@@ -49,6 +49,10 @@ pub fn Op.encode(self, a: RegisterNumber = 0, b: RegisterNumber = 0, n: u16 = 0)
   claim result.size == @size and decode(result[0]) == (some(self), a, b)
   claim n == (result.get(1) else 0)
 
+  // It never carries a register that it doesn't use.
+  claim if self is :halt | :nop | :jump { result[0] % 256 == 0 }
+  claim if self is :here | :jump_to | :input | :output | :set | :call { result[0] % 16 == 0 }
+
   first = (u16(@opcode) << 8) | (u16(a) << 4) | u16(b)
   if @size == 2 { [first, n] } else { [first] }
 }
