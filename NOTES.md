@@ -10,9 +10,6 @@
   fix in two places takes twice the memory, and may be refused where sharing would have made it fit.
 - **May a diversion wrap round from address 0xffff to 0?** It doesn't, though an instruction can. So
   a change at each end of a full ROM takes two comparators, and a chip with one refuses it.
-- **Should `Op.encode` refuse a register that the instruction doesn't use?** It doesn't, since the chip
-  ignores those fields. So if the label `n:` is left out, `Op.jump.encode(8)` goes to address 0.
-  It could panic, as it does for an `n` that has no word to go in.
 
 ## Rules that must always hold
 1. Patched firmware computes just what the corrected image would, and sees the same addresses. Only
@@ -25,6 +22,7 @@
 6. The outputs, spare memory and added cycles that I'm told of are exact, however often I pause.
 7. Unless I force it, no install changes a correction that the machine is partway through. An install
    that fits the chip and its firmware is refused for nothing else. Forcing skips no other check.
+8. An encoded instruction never carries a register that it doesn't use, other than 0.
 
 ## Other rules
 - Corrections may come in any order, and may overlap where they agree. If two disagree, or one goes
@@ -41,5 +39,8 @@
   tries it again, so a patch can revive a machine that has stopped.
 - A run that reaches its limit of instructions is `paused`, even if the next one would halt.
 - A program can't read the cycle count, so timing can't change what it computes.
-- A caller's own mistakes panic: a number outside a `Hardware` field's range, a register above 15, or
-  an `n` for a one-word instruction. Check numbers from outside with `ComparatorCount.of` and the like.
+- A caller's own mistakes panic: a number outside a `Hardware` field's range, a register above 15,
+  or anything but 0 for a register that the instruction doesn't use or for a one-word instruction's
+  `n`. Check numbers from outside with `ComparatorCount.of`, `op.registers_used` and the like.
+- An `n` that's left out is 0. So `Op.call.encode(8)` is a call to 0 that links in register 8, and
+  isn't taken for a mistake.

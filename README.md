@@ -137,6 +137,8 @@ no patches. `stet prove --list-claims` lists them all.
   plan's added cycles and spare memory. It fails only if `Firmware` or `Plan` would.
 - The chip reads back the instruction, registers and `n` that `Op.encode` was given, and the words
   that `assemble` was given, if they fit in ROM.
+- An encoded instruction has 0 for each register that it doesn't use. That's because `Op.encode` checks
+  its arguments on every call.
 - The reason in a `BadImage`, `BadCorrection` or `Refusal` is true, and so is the size, correction or
   address that it names.
 - No image, corrections or inputs cause a panic, and planning and running always end. That assumes
@@ -146,11 +148,14 @@ no patches. `stet prove --list-claims` lists them all.
 - That the model and the table of opcodes are the instruction set that core/isa.stet describes. The
   chip is compared with a second plain processor, which has its own opcodes and checks each fetch
   against each register, on random firmware that's paused and patched as it runs.
+- That `Op.encode` accepts every register that an instruction does use, and panics for the others.
 - The words of each refusal's message, and of a patch register's.
-- That `Machine`, `Plan` and `patchrom.run` use the default `Hardware` when they're given none.
+- That `Machine`, `Plan` and `patchrom.run` use the default `Hardware` when they're given none, and
+  that an install isn't forced unless you ask.
 
 ## What's checked at run time
-A caller's own mistakes panic, such as a `Hardware` field that's out of range. NOTES.md lists them.
+A caller's own mistakes panic, such as a `Hardware` field that's out of range, or `Op.jump.encode(8)`
+for `Op.jump.encode(n: 8)`. NOTES.md lists them.
 
 ## Speed
 bench/main.stet times the largest job, a full ROM with 8,192 changed words in 32 diversions. On one

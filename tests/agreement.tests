@@ -26,9 +26,10 @@ test "every instruction agrees with the plain machine on awkward values" {
   for op in Op.all {
     for a in values {
       for b in values {
-        rom = Op.set.encode(1, n: a)
-          + Op.set.encode(2, n: b)
-          + op.encode(1, 2, if op.size == 2 { 3 } else { 0 })
+        // The instruction names registers 1 and 2 even if it doesn't use them.
+        var words = op.encode(n: if op.size == 2 { 3 } else { 0 })
+        words[0] |= 0x12
+        rom = Op.set.encode(1, n: a) + Op.set.encode(2, n: b) + words
 
         var machine = Machine(Firmware(assemble([rom]))), plain = PlainMachine { rom, inputs: [9] }
         machine.feed([9])

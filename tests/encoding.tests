@@ -39,3 +39,8 @@ test "a register is accepted just where the chip would take notice of it" {
     }
   }
 }
+
+test "the chip still ignores an unused field in a word that it runs" {
+  report = patchrom.run(patchrom.assemble([[0x1580, 3, 0, 0x0f00, 0]]), [], [], 99)
+  expect report.outputs == [0] and report.stop == :halted and report.instructions == 2
+}
