@@ -1,15 +1,7 @@
 # Notes
 
 ## Open questions
-- **Can a correction make the code longer?** SPEC.md says that patched code keeps its addresses, so
-  here a correction only overwrites words. A longer fix has to jump to unused words in the image.
-- **Is spare memory or time the scarcer?** The planner saves spare memory. It doesn't know which
-  code runs most, so another plan that fits might add fewer cycles. To save one spare word, it will
-  divert a busy loop, which then takes twice as long. The caller could say which addresses are busy.
-- **May two diversions share spare words?** They don't, even if they hold the same words. So the same
-  fix in two places takes twice the memory, and may be refused where sharing would have made it fit.
-- **May a diversion wrap round from address 0xffff to 0?** It doesn't, though an instruction can. So
-  a change at each end of a full ROM takes two comparators, and a chip with one refuses it.
+None.
 
 ## Rules that must always hold
 1. Patched firmware computes just what the corrected image would, and sees the same addresses. Only
@@ -27,6 +19,11 @@
 ## Other rules
 - Corrections may come in any order, and may overlap where they agree. If two disagree, or one goes
   past the image's end, all of them are refused.
+- A correction only overwrites words of the image. A longer fix has to jump to unused words in it.
+- The planner saves spare memory rather than time. To save one spare word, it will divert a busy loop.
+- Diversions don't share spare words, so the same fix in two places takes twice the memory.
+- A diversion doesn't wrap round from 0xffff to 0, so a change at each end of a full ROM takes two
+  comparators.
 - A word that's "corrected" to what it already was needs no comparator.
 - Inputs wait in order until they're read, and there's no limit on how many.
 - Patch sets don't add up. To keep earlier corrections, include them in the new plan.
