@@ -159,5 +159,5 @@ for `Op.jump.encode(n: 8)`. NOTES.md lists them.
 
 ## Speed
 bench/main.stet times the largest job, a full ROM with 8,192 changed words in 32 diversions. On one
-x86-64 core it's planned in 2 to 5 ms, is installed in under 0.5 ms, and runs at 340 to 750 million
+x86-64 core it's planned in 2 to 5 ms, is installed in under 1 ms, and runs at 320 to 750 million
 instructions a second, depending on the machine.
