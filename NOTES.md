@@ -1,34 +1,52 @@
 # Notes
 
 ## Open questions
-None.
+1. Does a correction take in the added code of the *other* plan's insertions, in the install check? I
+   took it that each plan's corrections take in only that plan's added code, since that's where their
+   words were moved to. The other reading would also refuse a few installs in which the correction's own
+   words stay the same. Under both, added code that the machine is in never changes.
+2. In a finished image of just 65,536 words, are the last word and word 0 "adjacent" when looking for
+   a jump to a second moved instruction? I took it that they aren't. The last word is always the operand
+   of an added `jump`, so only a jump into the middle of that instruction could run it.
 
 ## Rules that must always hold
 1. Patched firmware computes just what the corrected image would, and sees the same addresses. Only
-   its timing differs. After a patch in service, that's from the state that the machine was in.
+   its timing differs. After a patch in service, that's from the state that the machine was in. The
+   corrected image includes any insertions, here and below.
 2. A plan never needs more comparators or spare memory than the chip has, or a longer diversion.
 3. A patch set takes effect all at once, between two instructions. If it's refused, nothing changes.
-4. Corrections that can be made to fit are never turned away, and no spare memory is wasted on them.
-   That's among plans whose diversions neither share spare words nor wrap round.
+4. Valid corrections and insertions that can be made to fit are never turned away, and no spare memory
+   is wasted on them. That's among plans whose diversions neither share spare words nor wrap round.
 5. A plan never goes into a chip that has different firmware.
 6. The outputs, spare memory and added cycles that I'm told of are exact, however often I pause.
-7. Unless I force it, no install changes a correction that the machine is partway through. An install
-   that fits the chip and its firmware is refused for nothing else. Forcing skips no other check.
+7. Unless I force it, no install changes a correction or an insertion that the machine is partway
+   through, or changes or removes added code that the machine is in. An install that fits the chip and
+   its firmware is refused for nothing else. Forcing skips no other check.
 8. An encoded instruction never carries a register that it doesn't use, other than 0.
+9. Inserted code runs whenever its address is reached, and moved code sees its original addresses.
+   Within the limits that README.md gives, inserting only `nop`s changes nothing that the firmware sends
+   or leaves in registers or RAM.
 
 ## Other rules
 - Corrections may come in any order, and may overlap where they agree. If two disagree, or one goes
   past the image's end, all of them are refused.
-- A correction only overwrites words of the image. A longer fix has to jump to unused words in it.
+- A correction only overwrites words of the original image, and never added code. A longer fix takes
+  an insertion.
+- An insertion may have no words. Its instructions are moved all the same.
+- Marks may come in any order, and a word that's marked twice gets the address added once.
+- Two insertions at one address would move the same word, so they're refused even if they're equal.
+- If several insertions are at fault, the refusal names the first in the list that's wrong by itself.
+  Failing that, it names the first by address that overlaps an earlier one or passes 65,536 words, and
+  failing that, the first by address whose second moved instruction is jumped to.
 - The planner saves spare memory rather than time. To save one spare word, it will divert a busy loop.
 - Diversions don't share spare words, so the same fix in two places takes twice the memory.
 - A diversion doesn't wrap round from 0xffff to 0, so a change at each end of a full ROM takes two
   comparators.
 - A word that's "corrected" to what it already was needs no comparator.
 - Inputs wait in order until they're read, and there's no limit on how many.
-- Patch sets don't add up. To keep earlier corrections, include them in the new plan.
-- A plan keeps its corrections as they were given. So two plans with the same registers and spare
-  words may guard different addresses, and are equal only if their lists of corrections are too.
+- Patch sets don't add up. To keep earlier corrections and insertions, include them in the new plan.
+- A plan keeps its corrections and insertions as they were given. So two plans with the same registers
+  and spare words may guard different addresses, and are equal only if those lists are too.
 - An install that's refused for several reasons reports different firmware first, then too little
   hardware, and then a correction that's under way.
 - A plan that was made for other hardware is accepted if it fits this chip.
