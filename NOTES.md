@@ -35,9 +35,8 @@
 - An insertion may have no words. Its instructions are moved all the same.
 - Marks may come in any order, and a word that's marked twice gets the address added once.
 - Two insertions at one address would move the same word, so they're refused even if they're equal.
-- If several insertions are at fault, the refusal names the first in the list that's wrong by itself.
-  Failing that, it names the first by address that overlaps an earlier one or passes 65,536 words, and
-  failing that, the first by address whose second moved instruction is jumped to.
+- If several insertions are at fault, the refusal names the first by address, and of two that overlap,
+  the later. A jump to a second moved instruction is reported only if nothing else is wrong.
 - The planner saves spare memory rather than time. To save one spare word, it will divert a busy loop.
 - Diversions don't share spare words, so the same fix in two places takes twice the memory.
 - A diversion doesn't wrap round from 0xffff to 0, so a change at each end of a full ROM takes two
