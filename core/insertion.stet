@@ -14,6 +14,7 @@ pub table Flaw        | description: Str {
   illegal_instruction | "would move an illegal instruction"
   past_end            | "would move an instruction that isn't wholly inside the image"
   nothing_follows     | "is at a halt or a jump_to, so what follows may not be code"
+  jump_to_second      | "would move two instructions, and something jumps to the second"
   overlap             | "would move a word that another insertion moves"
   stray_mark          | "marks a word that it doesn't have as local"
   local_too_far       | "has a local word that exceeds its length"
@@ -32,6 +33,35 @@ internal data Layout { words: List<u16>, detours: List<Detour> }
 
 // Adds the insertions, which may come in any order, to an image that has had its corrections.
 internal fn insert(image: [u16], insertions: [Insertion]) -> Layout fails BadInsertion {
+  require image.size <= address_count
+
+  layout = lay_out(image, insertions)
+  if insertions.is_empty() { return layout }
+
+  // A second moved instruction has been overwritten by the jump's operand, so nothing may go there.
+  is_target = jump_targets(layout.words)
+  for detour in layout.detours {
+    moves_two = isa.decode(image[detour.address]).0 is some(first) and first.size == 1
+    if moves_two and is_target[detour.address +% 1] {
+      fail BadInsertion { position: detour.position, flaw: :jump_to_second }
+    }
+  }
+
+  layout
+}
+
+// Returns whether a jump, call or branch goes to each address. Code can't be told from tables and
+// operands, so any two adjacent words count.
+fn jump_targets(words: [u16]) -> List<Bool> {
+  var is_target = List.filled(address_count, false)
+  for at in 1..words.size {
+    if isa.decode(words[at - 1]).0 is some(op) and op.has_target() { is_target[words[at]] = true }
+  }
+
+  is_target
+}
+
+fn lay_out(image: [u16], insertions: [Insertion]) -> Layout fails BadInsertion {
   require image.size <= address_count
 
   var words = copy image, detours = List<Detour>()

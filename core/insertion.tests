@@ -76,3 +76,46 @@ test "the insertion that passes the end of the ROM is the one that's named" {
   huge = Insertion { address: 0, words: List.filled(70_000, u16(0xffff)), local: [0] }
   expect refusal(nops(2), [huge]) == (0, :image_too_large)
 }
+
+test "only a jump, call or branch to the second moved instruction is refused" {
+  for opcode in 0..256 {
+    // The register fields make no difference.
+    image = nops(3) + [u16(256 * opcode + 0x12), 1]
+    expect refusal(image, [nop_at(0)])
+      == if 0x15 <= opcode <= 0x1a { (0, :jump_to_second) } else { none }
+  }
+}
+
+// A jump may go to the first, past the last, or to what was an operand.
+expect refusal(nops(2) + jump(each(0, 2)), [nop_at(0)]) is none
+expect refusal(Op.set.encode(1) + jump(1), [nop_at(0)]) is none
+
+test "a jump to the second is found anywhere in the finished image" {
+  // It's the second instruction itself.
+  expect refusal([nop] + jump(1), [nop_at(0)]) == (0, :jump_to_second)
+
+  // It's an operand and the word after it.
+  expect refusal(nops(2) + [0x1010, 0x1500, 1], [nop_at(0)]) == (0, :jump_to_second)
+
+  // It's among another insertion's words.
+  jumper = Insertion { address: 0, words: jump(3) }
+  expect refusal(nops(4), [jumper, nop_at(2)]) == (1, :jump_to_second)
+
+  // It's the old last word and the first added one.
+  expect refusal(nops(2) + [0x1500], [Insertion { address: 0, words: [1] }]) == (0, :jump_to_second)
+
+  // It's the address of the added code, and the third word.
+  image = [nop, 0x1010, 1] + nops(0x1500 - 3)
+  expect refusal(image, [nop_at(0)]) == (0, :jump_to_second)
+}
+
+test "words that only looked like such a jump before the image was finished don't count" {
+  expect refusal(nops(9), [Insertion { address: 0, words: jump(1), local: [1] }]) is none
+  expect refusal(nops(2) + [0x1010, 0x1500, 1], [nop_at(0), nop_at(2)]) is none
+}
+
+test "the last word of a full ROM isn't adjacent to the first" {
+  image = [u16(0x14ff)] + nops(65_530)
+  words = insert(image, [nop_at(0x14fe)]).words
+  expect words.size == 65_536 and [words[0xffff], words[0]] == jump(0x14ff)
+}

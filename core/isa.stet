@@ -59,6 +59,11 @@ pub fn Op.encode(self, a: RegisterNumber = 0, b: RegisterNumber = 0, n: u16 = 0)
   if @size == 2 { [first, n] } else { [first] }
 }
 
+// Whether n is an address that the instruction may go to.
+internal fn Op.has_target(self) -> Bool {
+  self is :jump | :call | :if_equal | :if_unequal | :if_less | :if_at_least
+}
+
 const ops_by_opcode: List<Op?> =
   List.filled_by(256, opcode => Op.all.first_where(op => op.opcode == opcode))
 
