@@ -7,6 +7,7 @@ must not panic
 import ./core/cpu
 import ./core/firmware
 import ./core/grouping
+import ./core/insertion
 import ./core/isa
 import ./core/machine
 import ./core/model
@@ -19,6 +20,9 @@ pub type Firmware = firmware.Firmware
 pub type BadImage = firmware.BadImage
 pub type Correction = firmware.Correction
 pub type BadCorrection = firmware.BadCorrection
+pub type Insertion = insertion.Insertion
+pub type BadInsertion = insertion.BadInsertion
+pub type InsertionFlaw = insertion.Flaw
 
 // Fitting corrections into a chip
 pub type Hardware = grouping.Hardware
@@ -29,6 +33,7 @@ pub type Plan = plan.Plan
 pub type PatchRegister = plan.PatchRegister
 pub type Substitution = plan.Substitution
 pub type Diversion = plan.Diversion
+pub type Detour = insertion.Detour
 
 // Running it
 pub type Machine = machine.Machine
@@ -46,43 +51,50 @@ pub fn assemble(parts: [List<u16>]) -> List<u8> {
   firmware.assemble(parts)
 }
 
-// Plans the corrections, installs them in a new machine and runs it. To see the plan, or to patch a
-// machine that's already running, use Plan and Machine.
+// Plans the corrections and insertions, installs them in a new machine and runs it. To see the
+// plan, or to patch a machine that's already running, use Plan and Machine.
 pub fn run(
   image: [u8],
   corrections: [Correction],
   inputs: [u16],
   max_instructions: Size,
   hardware: Hardware = Hardware {},
-) -> Report fails BadImage | BadCorrection | DoesNotFit {
+  insertions: [Insertion] = [],
+) -> Report fails BadImage | BadCorrection | BadInsertion | DoesNotFit {
   claim never panics
   claim terminates
 
-  // It's refused only if the image can't be read, or the corrections get no plan.
-  claim succeeds == (Firmware(image) returns rom and Plan(rom, corrections, hardware) succeeds)
+  // It's refused only if the image can't be read, or the corrections and insertions get no plan.
+  claim succeeds
+    == (Firmware(image) returns rom and Plan(rom, corrections, hardware, insertions) succeeds)
 
   // It gives the reason that they did.
   claim if fails BadImage(reason) { Firmware(image) fails reason }
   claim if fails BadCorrection(reason) {
-    Plan(Firmware(image), corrections, hardware) fails BadCorrection(reason)
+    Plan(Firmware(image), corrections, hardware, insertions) fails BadCorrection(reason)
+  }
+
+  claim if fails BadInsertion(reason) {
+    Plan(Firmware(image), corrections, hardware, insertions) fails BadInsertion(reason)
   }
 
   claim if fails DoesNotFit(reason) {
-    Plan(Firmware(image), corrections, hardware) fails DoesNotFit(reason)
+    Plan(Firmware(image), corrections, hardware, insertions) fails DoesNotFit(reason)
   }
 
   // It reports what the corrected image would do on a chip with no patches, plus a cycle for each
   // fetch that the plan diverts.
   claim if succeeds {
     rom = Firmware(image)
-    trace = model.run(rom.corrected(corrections).words, model.power_on(inputs), max_instructions)
-    cpu.is_report_of(result, trace, Plan(rom, corrections, hardware))
+    corrected = rom.corrected(corrections, insertions)
+    trace = model.run(corrected.words, model.power_on(inputs), max_instructions)
+    cpu.is_report_of(result, trace, Plan(rom, corrections, hardware, insertions))
   }
 
   claim if succeeds { result.spare_words_used <= hardware.spare_words }
 
   original = Firmware(image)
-  patches = Plan(original, corrections, hardware)
+  patches = Plan(original, corrections, hardware, insertions)
   var chip = Machine(original, hardware)
   chip.install(patches) catch refusal { panic("a chip refused its own plan: {refusal}") }
 

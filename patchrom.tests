@@ -38,6 +38,23 @@ test "a refusal says what's wrong" {
     == "the machine is at 0x001a, partway through a correction that would change"
 }
 
+test "a bad insertion's message says which and why" {
+  good = Insertion { address: 0, words: [] }
+  expect run(image(), [], [], 0, insertions: [good, good]) fails BadInsertion(bad)
+    and "{bad}" == "the insertion at index 1 would move a word that another insertion moves"
+
+  expect InsertionFlaw.all.map(flaw => "{BadInsertion { position: 2, flaw }}") == [
+    "the insertion at index 2 would move an illegal instruction",
+    "the insertion at index 2 would move an instruction that isn't wholly inside the image",
+    "the insertion at index 2 is at a halt or a jump_to, so what follows may not be code",
+    "the insertion at index 2 would move two instructions, and something jumps to the second",
+    "the insertion at index 2 would move a word that another insertion moves",
+    "the insertion at index 2 marks a word that it doesn't have as local",
+    "the insertion at index 2 has a local word that exceeds its length",
+    "the insertion at index 2 would make the image longer than 65536 words",
+  ]
+}
+
 test "a message counts one byte or word in the singular" {
   expect message([1], []) == "an image of 1 byte ends partway through a word"
   expect "{PatchRegister.divert(Diversion { address: 9, size: 1, spare_at: 0 })}"

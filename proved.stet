@@ -4,6 +4,7 @@
 import ./core/cpu { Report }
 import ./core/firmware { Correction, Firmware, keeps_whole }
 import ./core/grouping { Hardware }
+import ./core/insertion { Insertion }
 import ./core/isa { RegisterNumber }
 import ./core/machine { Machine, rom_of, state_of }
 import ./core/model
@@ -13,6 +14,7 @@ import ./core/plan { Plan }
 pub fn patched_matches_corrected(
   original: Firmware,
   corrections: [Correction],
+  insertions: [Insertion],
   hardware: Hardware,
   inputs: [u16],
   max_instructions: Size,
@@ -20,10 +22,11 @@ pub fn patched_matches_corrected(
   address: u16,
 ) -> Bool {
   claim if succeeds { result }
-  claim if Plan(original, corrections, hardware) succeeds { succeeds }
+  claim if Plan(original, corrections, hardware, insertions) succeeds { succeeds }
 
-  var patched = Machine(original, hardware), remade = Machine(original.corrected(corrections))
-  patched.install(Plan(original, corrections, hardware))
+  var patched = Machine(original, hardware)
+  var remade = Machine(original.corrected(corrections, insertions))
+  patched.install(Plan(original, corrections, hardware, insertions))
   patched.feed(inputs)
   remade.feed(inputs)
 

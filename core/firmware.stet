@@ -1,5 +1,6 @@
 // Firmware images, which hold 16-bit words with the high byte first.
 
+import ./insertion { BadInsertion, Insertion, insert }
 import ./isa { address_count }
 
 // Each case has the image's size in bytes.
@@ -118,10 +119,27 @@ pub spec fn keeps_whole(corrections: [Correction], pc: Int, before: [u16], after
 }
 
 // Returns the firmware that the chip should have been made with. Corrections may come in any order,
-// and may overlap where they agree.
-pub fn Firmware.corrected(self, corrections: [Correction]) -> Firmware fails BadCorrection {
+// and may overlap where they agree. Insertions may also come in any order, and make it longer.
+pub fn Firmware.corrected(self, corrections: [Correction], insertions: [Insertion] = []) -> Firmware
+    fails BadCorrection | BadInsertion {
+  claim if insertions.is_empty() { succeeds == are_valid(corrections, @words.size) }
+  claim if succeeds and insertions.is_empty() { is_corrected(@words, corrections, result.words) }
+
+  // The corrections apply first, and are the first to be refused.
+  claim (fails BadCorrection) == not are_valid(corrections, @words.size)
+  claim if fails BadCorrection(reason) { @overwritten(corrections) fails reason }
+  claim if fails BadInsertion(reason) { insert(@overwritten(corrections), insertions) fails reason }
+  claim if succeeds {
+    result.words == insert(@overwritten(corrections), insertions).words
+  }
+
+  Firmware { words: insert(@overwritten(corrections), insertions).words }
+}
+
+// Returns the image's words with the corrections in place.
+internal fn Firmware.overwritten(self, corrections: [Correction]) -> List<u16> fails BadCorrection {
   claim succeeds == are_valid(corrections, @words.size)
-  claim if succeeds { is_corrected(@words, corrections, result.words) }
+  claim if succeeds { is_corrected(@words, corrections, result) }
 
   // A refusal never sends the caller to a correction or an address that has nothing wrong with it.
   claim if fails :outside_image(position) {
@@ -155,5 +173,5 @@ pub fn Firmware.corrected(self, corrections: [Correction]) -> Firmware fails Bad
   }
 
   prove every correction in corrections { is_in_place(correction, words) }
-  Firmware { words }
+  words
 }

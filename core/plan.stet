@@ -2,6 +2,7 @@
 
 import ./firmware { BadCorrection, Correction, Firmware, are_valid, is_corrected, keeps_whole }
 import ./grouping { DiversionSize, DoesNotFit, Hardware, Span }
+import ./insertion { BadInsertion, Detour, Insertion, Layout, insert }
 import ./isa
 
 // A fetch from this address gets this word, and takes no longer.
@@ -25,64 +26,87 @@ PatchRegister is Shown {
 }
 
 // A plan keeps the firmware that it was made for, since its diversions hold copies of that
-// firmware's words. It keeps the corrections as they were given, since an install guards each one.
+// firmware's words. It keeps the corrections and insertions as they were given, and where the
+// insertions went, since an install guards each one.
 pub type Plan {
   pub readonly firmware: Firmware,
   pub readonly corrections: List<Correction>,
+  pub readonly insertions: List<Insertion>,
+  pub readonly detours: List<Detour>,
+  pub readonly image_size: Size,  // In words, with the added code
   pub readonly registers: List<PatchRegister>,
   pub readonly spare: List<u16>,
 }
+  claim @firmware.words.size <= @image_size <= isa.address_count
   claim every correction in @corrections { correction.end() <= @firmware.words.size }
-  claim every register in @registers { register.is_in_bounds(@firmware.words.size, @spare.size) }
+  claim every register in @registers { register.is_in_bounds(@image_size, @spare.size) }
+
+  // The ROM has nothing past the firmware's end, so a register supplies each added word.
+  claim every address in @firmware.words.size..@image_size {
+    any register in @registers { register.matches(address) }
+  }
 
   // The registers are in order of address, and no two match the same one.
   claim every j in 0..@registers.size {
     every i in 0..j { @registers[i].last() < @registers[j].first() }
   }
 
-// Fits the corrections into the hardware, with as little spare memory as possible. A word that's
-// "corrected" to what it already was needs nothing.
+// Fits the corrections and insertions into the hardware, with as little spare memory as possible. A
+// word that's "corrected" to what it already was needs nothing, but every added word counts.
 pub fn Plan.new(
   firmware: Firmware,
   corrections: [Correction],
   hardware: Hardware = Hardware {},
-) -> Plan fails BadCorrection | DoesNotFit {
+  insertions: [Insertion] = [],
+) -> Plan fails BadCorrection | BadInsertion | DoesNotFit {
   claim never panics
   claim terminates
   claim if succeeds {
+    result.words_seen() == firmware.corrected(corrections, insertions).words
+  }
+
+  claim if succeeds and insertions.is_empty() {
     is_corrected(firmware.words, corrections, result.words_seen())
-      and result.words_seen() == firmware.corrected(corrections).words
   }
 
   claim if succeeds {
     result.stays_within(hardware)
       and result.firmware == firmware
       and result.corrections == corrections
+      and result.insertions == insertions
+      and result.detours == insert(firmware.overwritten(corrections), insertions).detours
   }
 
-  // Corrections that can be made to fit are never turned away, and no other choice of addresses for
-  // the comparators would take less spare memory, given that each diversion has its own.
-  claim every rival: List<Span> {
-    if are_valid(corrections, firmware.words.size)
-        and covers_changes(rival, firmware, corrections)
-        and grouping.have_room(rival, hardware) {
-      succeeds and result.spare.size <= grouping.spare_words_of(rival)
+  // An image that can be made to fit is never turned away, and no other choice of addresses for the
+  // comparators would take less spare memory, given that each diversion has its own.
+  claim if firmware.corrected(corrections, insertions) returns image {
+    every rival: List<Span> {
+      if covers_changes(rival, firmware.words, image.words)
+          and grouping.have_room(rival, hardware) {
+        succeeds and result.spare.size <= grouping.spare_words_of(rival)
+      }
     }
   }
 
   claim (fails BadCorrection) == not are_valid(corrections, firmware.words.size)
-  claim if fails BadCorrection(reason) { firmware.corrected(corrections) fails reason }
+  claim if fails BadCorrection(reason) {
+    firmware.corrected(corrections, insertions) fails BadCorrection(reason)
+  }
+
+  claim if fails BadInsertion(reason) {
+    firmware.corrected(corrections, insertions) fails BadInsertion(reason)
+  }
 
   // A refusal asks for just as many comparators or spare words as the changed words would take.
   claim if fails DoesNotFit(reason) {
-    changed = differences(firmware.words, firmware.corrected(corrections).words)
+    changed = differences(firmware.words, firmware.corrected(corrections, insertions).words)
     grouping.is_shortfall(reason, changed, hardware)
   }
 
-  corrected = firmware.corrected(corrections)
-  spans = grouping.group(differences(firmware.words, corrected.words), hardware)
-  plan = lay_out(firmware, corrections, spans, corrected.words)
-  prove plan.words_seen() == corrected.words
+  image = insert(firmware.overwritten(corrections), insertions)
+  spans = grouping.group(differences(firmware.words, image.words), hardware)
+  plan = lay_out(firmware, corrections, insertions, spans, image)
+  prove plan.words_seen() == image.words
   plan
 }
 
@@ -90,8 +114,17 @@ pub fn Plan.new(
 pub fn Plan.empty(firmware: Firmware) -> Plan {
   claim result.firmware == firmware and result.words_seen() == firmware.words
   claim result.corrections.is_empty() and result.registers.is_empty() and result.spare.is_empty()
+  claim result.insertions.is_empty() and result.detours.is_empty()
 
-  Plan { firmware, corrections: [], registers: [], spare: [] }
+  Plan {
+    firmware,
+    corrections: [],
+    insertions: [],
+    detours: [],
+    image_size: firmware.words.size,
+    registers: [],
+    spare: [],
+  }
 }
 
 // Whether a chip with this hardware has room for the plan.
@@ -106,25 +139,37 @@ pub fn Plan.fits(self, hardware: Hardware) -> Bool {
 }
 
 fn differences(before: [u16], after: [u16]) -> List<u16> {
-  require before.size == after.size, before.size <= isa.address_count
+  require before.size <= after.size <= isa.address_count
   claim grouping.is_rising(result)
-  claim every address, word in before { word == after[address] or result.has(u16(address)) }
-  claim every address in result { address < before.size and before[address] != after[address] }
+  claim every address, word in after { before.get(address) == word or result.has(u16(address)) }
+  claim every address in result {
+    address < after.size and before.get(address) != after[address]
+  }
 
   var addresses = List<u16>()
   for address, word in before {
     if word != after[address] { addresses.push(u16(address)) }
   }
 
+  for address in before.size..after.size { addresses.push(u16(address)) }
   addresses
 }
 
-fn lay_out(firmware: Firmware, corrections: [Correction], spans: [Span], corrected: [u16]) -> Plan {
-  require corrected.size == firmware.words.size
+fn lay_out(
+  firmware: Firmware,
+  corrections: [Correction],
+  insertions: [Insertion],
+  spans: [Span],
+  image: Layout,
+) -> Plan {
+  require firmware.words.size <= image.words.size <= isa.address_count
   proved require are_valid(corrections, firmware.words.size)
   proved require grouping.are_in_order(spans)
-  proved require every span in spans { span.last < corrected.size and span.size() <= 256 }
+  proved require every span in spans { span.last < image.words.size and span.size() <= 256 }
+  proved require covers_changes(spans, firmware.words, image.words)
   claim result.firmware == firmware and result.corrections == corrections
+  claim result.insertions == insertions and result.detours == image.detours
+  claim result.image_size == image.words.size
   claim result.registers.size == spans.size
   claim result.spare.size == grouping.spare_words_of(spans)
   claim every i, register in result.registers {
@@ -135,8 +180,9 @@ fn lay_out(firmware: Firmware, corrections: [Correction], spans: [Span], correct
     result.registers[i].first() == span.first and result.registers[i].last() == span.last
   }
 
-  claim every register in result.registers { register.agrees_with(corrected, result.spare) }
+  claim every register in result.registers { register.agrees_with(image.words, result.spare) }
 
+  Layout { words: corrected, detours } = image
   var registers = List<PatchRegister>(), spare = List<u16>()
   for span in spans {
     address = span.first
@@ -148,16 +194,17 @@ fn lay_out(firmware: Firmware, corrections: [Correction], spans: [Span], correct
     }
   }
 
-  Plan { firmware, corrections, registers, spare }
+  Plan { firmware, corrections, insertions, detours, image_size: corrected.size, registers, spare }
 }
 
 // Returns the word that a fetch gets from each address.
 internal fn Plan.words_seen(self) -> List<u16> {
   claim never panics
-  claim result.size == @firmware.words.size
+  claim result.size == @image_size
   claim every address, word in result { @may_serve(@registers, address, word) }
 
   var words = copy @firmware.words
+  words.grow_to(@image_size, 0)
   for register in @registers {
     match register {
       :substitute(one) => words[one.address] = one.word
@@ -171,7 +218,7 @@ internal fn Plan.words_seen(self) -> List<u16> {
 
 // Whether going from one ROM to the other changes a correction that pc is partway through.
 internal fn Plan.is_torn_at(self, pc: u16, before: [u16], after: [u16]) -> Bool {
-  require before.size == @firmware.words.size, after.size == before.size
+  require before.size >= @firmware.words.size, after.size >= @firmware.words.size
   claim result == not keeps_whole(@corrections, pc, before, after)
 
   @corrections.any(one => {
@@ -181,10 +228,10 @@ internal fn Plan.is_torn_at(self, pc: u16, before: [u16], after: [u16]) -> Bool 
 
 // Returns whether a fetch from each address is diverted.
 internal fn Plan.diverted(self) -> List<Bool> {
-  claim result.size == @firmware.words.size
+  claim result.size == @image_size
   claim every address, is_diverted in result { is_diverted == @diverts(address) }
 
-  var diverted = List.filled(@firmware.words.size, false)
+  var diverted = List.filled(@image_size, false)
   for register in @registers {
     if register is :divert(range) {
       diverted[range.address..range.address + range.size].fill(true)
@@ -206,17 +253,10 @@ pub spec fn Plan.stays_within(self, hardware: Hardware) -> Bool {
     }
 }
 
-// Whether the spans include each address at which a correction differs from the firmware.
-internal spec fn covers_changes(
-  spans: [Span],
-  firmware: Firmware,
-  corrections: [Correction],
-) -> Bool {
-  every correction in corrections {
-    every i, word in correction.words {
-      address = correction.address + i
-      firmware.words.get(address) == word or any span in spans { span.covers(address) }
-    }
+// Whether the spans include each address at which the image differs from the ROM, or goes past it.
+internal spec fn covers_changes(spans: [Span], rom: [u16], image: [u16]) -> Bool {
+  every address, word in image {
+    rom.get(address) == word or any span in spans { span.covers(address) }
   }
 }
 

@@ -1,0 +1,195 @@
+// Inserts code into firmware that has no room for it.
+
+import patchrom {
+  BadCorrection, BadInsertion, Correction, Diversion, DoesNotFit, Firmware, Hardware, Insertion,
+  Machine, Op, Plan, Report, Substitution, assemble,
+}
+
+// Sends twice each reading.
+fn valve() -> List<u8> {
+  assemble([
+    Op.input.encode(1),           // 0
+    Op.set.encode(2, n: 2),       // 1
+    Op.multiply.encode(1, 2),     // 3
+    Op.add_n.encode(1, 1, n: 0),  // 4
+    Op.output.encode(1),          // 6
+    Op.jump.encode(n: 0),         // 7
+  ])
+}
+
+fn firmware() -> Firmware { Firmware(valve()) }
+
+// Limits what's sent to 100.
+const cap = Insertion {
+  address: 6,
+  words: Op.set.encode(3, n: 100) + Op.if_less.encode(1, 3, n: 5) + Op.move.encode(1, 3),
+  local: [3],
+}
+
+const triple = Correction { address: 2, words: [3] }
+
+fn nop_at(address: u16) -> Insertion { Insertion { address, words: Op.nop.encode() } }
+
+fn jump(to: u16) -> List<u16> { Op.jump.encode(n: to) }
+
+fn run_capped(hardware: Hardware) -> Report {
+  patchrom.run(valve(), [], [10, 60], 99, hardware, [cap])
+}
+
+test "the cap's code goes at the image's end, and the chip runs it" {
+  expect firmware().corrected([], [cap]) == Firmware(assemble([
+    copy firmware().words[..6],
+    jump(9),                         // 6
+    [0],                             // 8
+    Op.set.encode(3, n: 100),        // 9
+    Op.if_less.encode(1, 3, n: 14),  // 11
+    Op.move.encode(1, 3),            // 13
+    Op.output.encode(1),             // 14
+    jump(0),                         // 15
+    jump(9),                         // 17
+  ]))
+
+  report = run_capped(Hardware {})
+  expect report.outputs == [20, 100] and report.stop == :needs_input
+  expect report.instructions == 19 and report.spare_words_used == 5
+}
+
+test "added words are planned like any others, and a diversion may cross the old end" {
+  three = Hardware { comparators: 3 }
+  expect Plan(firmware(), [], three, [cap]).registers == [
+    :substitute(Substitution { address: 6, word: 0x1500 }),
+    :substitute(Substitution { address: 7, word: 9 }),
+    :divert(Diversion { address: 9, size: 10, spare_at: 0 }),
+  ]
+
+  expect run_capped(three) == Report {
+    stop: :needs_input,
+    outputs: [20, 100],
+    instructions: 19,
+    cycles: 46,
+    added_cycles: 15,
+    spare_words_used: 10,
+  }
+
+  one = Hardware { comparators: 1 }
+  expect Plan(firmware(), [], one, [cap]).registers
+    == [:divert(Diversion { address: 6, size: 13, spare_at: 0 })]
+  expect run_capped(one)
+    == Report { ..run_capped(three), cycles: 50, added_cycles: 19, spare_words_used: 13 }
+
+  expect run_capped(Hardware { comparators: 3, spare_words: 9 }) fails DoesNotFit.needs_spare_words(
+    10
+  )
+}
+
+test "corrections apply first, and then insertions in order of address" {
+  echo = Insertion { address: 1, words: Op.output.encode(1) }
+  words = firmware().corrected([triple], [cap, echo]).words
+  expect words.size == 24 and words == firmware().corrected([triple], [echo, cap]).words
+  expect words[9..14] == Op.output.encode(1) + Op.set.encode(2, n: 3) + jump(3)
+  expect words[14..18] == Op.set.encode(3, n: 100) + Op.if_less.encode(1, 3, n: 19)
+
+  report = patchrom.run(valve(), [triple], [10, 60], 99, insertions: [cap, echo])
+  expect report.outputs == [10, 30, 60, 100]
+}
+
+test "a correction decides which instructions are moved, and a third word keeps its correction" {
+  nops = Correction { address: 7, words: Op.nop.encode() + Op.halt.encode() }
+  expect firmware().corrected([nops], [nop_at(6)]).words[8..]
+    == Op.halt.encode() + Op.nop.encode() + Op.output.encode(1) + Op.nop.encode() + jump(8)
+
+  expect firmware().corrected([Correction { address: 8, words: [3] }], [cap]).words[8] == 3
+}
+
+test "a moved here and a moved call see their original addresses" {
+  image = assemble([
+    Op.nop.encode(),
+    Op.here.encode(1),
+    Op.call.encode(15, n: 7),
+    Op.output.encode(1),
+    Op.output.encode(15),
+    Op.halt.encode(),
+    Op.jump_to.encode(15),
+  ])
+
+  expect Firmware(image).corrected([], [nop_at(1)]).words[8..]
+    == Op.nop.encode() + Op.set.encode(1, n: 1) + Op.set.encode(15, n: 4) + jump(7) + jump(4)
+
+  for report in [
+    patchrom.run(image, [], [], 99),
+    patchrom.run(image, [], [], 99, insertions: [nop_at(1)]),
+  ] {
+    expect report.outputs == [1, 4] and report.stop == :halted
+  }
+}
+
+test "a bad insertion is refused before the hardware is looked at" {
+  too_far = Insertion { ..cap, words: cap.words[..3] + [6] + cap.words[4..] }
+  halts = assemble([Op.halt.encode(), Op.nop.encode()])
+  loops = assemble([Op.input.encode(1), Op.output.encode(1), jump(1)])
+  cases: List<(List<u8>, List<Insertion>, BadInsertion)> = [
+    (valve(), [nop_at(9)], BadInsertion { position: 0, flaw: :past_end }),
+    (valve(), [nop_at(3), nop_at(4)], BadInsertion { position: 1, flaw: :overlap }),
+    (valve(), [too_far], BadInsertion { position: 0, flaw: :local_too_far }),
+    (
+      valve(),
+      [Insertion { ..cap, local: [3, 5] }],
+      BadInsertion { position: 0, flaw: :stray_mark },
+    ),
+    (halts, [nop_at(0)], BadInsertion { position: 0, flaw: :nothing_follows }),
+    (loops, [nop_at(0)], BadInsertion { position: 0, flaw: :jump_to_second }),
+  ]
+
+  hardware = Hardware { comparators: each(0, 8) }
+  for (image, insertions, wanted) in cases {
+    expect Firmware(image).corrected([], insertions) fails BadInsertion(bad) and bad == wanted
+    expect Plan(Firmware(image), [], hardware, insertions) fails BadInsertion(bad) and bad == wanted
+    expect patchrom.run(image, [], [], 9, hardware, insertions) fails BadInsertion(bad)
+      and bad == wanted
+  }
+}
+
+test "a correction still can't pass the original end, and is refused before a bad insertion" {
+  stray = Correction { address: 9, words: [0] }
+  cases: List<List<Insertion>> = [[], [cap], [nop_at(9)]]
+  for insertions in cases {
+    expect Plan(
+      firmware(),
+      [stray],
+      Hardware { comparators: each(0, 8) },
+      insertions,
+    ) fails BadCorrection.outside_image(0)
+  }
+}
+
+fn nops(count: Size) -> Firmware { Firmware(assemble([List.filled(count, u16(0x0100))])) }
+
+test "the image may grow to fill the ROM, and no further" {
+  expect nops(65_531).corrected([], [nop_at(0)]).words.size == 65_536
+  plan = Plan(nops(65_531), [], insertions: [nop_at(0)])
+  expect plan.spare.is_empty()
+
+  var machine = Machine(nops(65_531))
+  machine.install(plan)
+  expect machine.run(5).stop == :paused and machine.pc() == 2
+
+  expect Plan(nops(65_532), [], insertions: [nop_at(0)]) fails BadInsertion {
+    position: 0,
+    flaw: :image_too_large,
+  }
+}
+
+test "an added word takes hardware even if it's 0" {
+  halts = Insertion { address: 0, words: [0, 0, 0] }
+  expect Plan(nops(2), [], Hardware { longest_diversion: 1 }, [
+    halts,
+  ]) fails DoesNotFit.needs_comparators(9)
+}
+
+test "a plan with insertions belongs to the original firmware" {
+  plan = Plan(firmware(), [], insertions: [cap])
+  expect plan.firmware == firmware() and plan.insertions == [cap] and plan.image_size == 19
+
+  var remade = Machine(firmware().corrected([], [cap]))
+  expect remade.install(plan) fails :other_firmware
+}
