@@ -4,7 +4,7 @@
 import ./core/cpu { Report }
 import ./core/firmware { Correction, Firmware, keeps_whole }
 import ./core/grouping { Hardware }
-import ./core/insertion { Insertion }
+import ./core/insertion { Insertion, insert }
 import ./core/isa { RegisterNumber }
 import ./core/machine { Machine, rom_of, state_of }
 import ./core/model
@@ -68,27 +68,32 @@ pub fn pieces_add_up(start: Machine, pieces: [Size], total: Size) -> Bool {
 }
 
 // No install changes a correction that the machine is partway through, whether it's going in or
-// coming out, and a plan that fits is refused for nothing else. This goes by the corrections as
-// they were given, and not by what a plan keeps of them.
+// coming out, and a plan that fits is refused for nothing else. This goes by the corrections and
+// insertions as they were given, and not by what a plan keeps of them.
 pub fn installs_only_between_corrections(
   start: Machine,
   outgoing: [Correction],
+  outgoing_insertions: [Insertion],
   incoming: [Correction],
+  incoming_insertions: [Insertion],
   planned_for: Hardware,
 ) -> Bool {
   spec firmware = start.plan.firmware
-  spec before = firmware.corrected(outgoing).words
-  spec after = firmware.corrected(incoming).words
+  spec before = insert(firmware.corrected(outgoing).words, outgoing_insertions)
+  spec after = insert(firmware.corrected(incoming).words, incoming_insertions)
 
   claim if succeeds {
     result
-      == (keeps_whole(outgoing, start.pc(), before, after)
-        and keeps_whole(incoming, start.pc(), before, after))
+      == (keeps_whole(outgoing, before.detours, start.pc(), before.words, after.words)
+        and keeps_whole(incoming, after.detours, start.pc(), before.words, after.words))
   }
 
   var machine = copy start
-  machine.install(Plan(start.plan.firmware, outgoing, planned_for), force: true)
-  plan = Plan(start.plan.firmware, incoming, start.hardware)
+  machine.install(
+    Plan(start.plan.firmware, outgoing, planned_for, outgoing_insertions),
+    force: true,
+  )
+  plan = Plan(start.plan.firmware, incoming, start.hardware, incoming_insertions)
   machine.install(plan) catch _ { return false }
   true
 }

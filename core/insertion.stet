@@ -28,11 +28,20 @@ BadInsertion is Shown {
 // Where the insertion at a position in the list went. Each end is the address after the last word.
 pub data Detour { position: Size, address: u16, moved_end: Size, added_at: Size, added_end: Size }
 
+// Whether it moved any of the words from `start` up to `end`.
+internal fn Detour.moved_any(self, start: Int, end: Int) -> Bool {
+  start < end and start < @moved_end and @address < end
+}
+
+internal spec fn Detour.is_in_bounds(self, image_size: Int) -> Bool {
+  @address < @moved_end <= @added_at < @added_end <= image_size
+}
+
 // An image with its added code. The detours are in order of address.
-internal data Layout { words: List<u16>, detours: List<Detour> }
+pub data Layout { words: List<u16>, detours: List<Detour> }
 
 // Adds the insertions, which may come in any order, to an image that has had its corrections.
-internal fn insert(image: [u16], insertions: [Insertion]) -> Layout fails BadInsertion {
+pub fn insert(image: [u16], insertions: [Insertion]) -> Layout fails BadInsertion {
   require image.size <= address_count
 
   layout = lay_out(image, insertions)

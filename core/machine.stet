@@ -1,7 +1,7 @@
 // A chip with its firmware, which can be run a little at a time, and patched between runs.
 
 import ./cpu { Code, Cpu, Report, is_report_of }
-import ./firmware { Firmware, keeps_whole }
+import ./firmware { Firmware, keeps_whole, reads_the_same }
 import ./grouping { Hardware }
 import ./isa { RegisterNumber }
 import ./model { State }
@@ -44,19 +44,29 @@ pub fn Machine.new(firmware: Firmware, hardware: Hardware = Hardware {}) -> Mach
 
 // Replaces the whole patch set, from the next instruction on. The program keeps its place, its
 // registers, its RAM and its queued inputs. So it's refused if pc is past the first word of a
-// correction that would change, in this plan or the one that's installed. `force` skips that check
-// alone, and then the program may do what neither image would.
+// correction that would change, in this plan or the one that's installed. An insertion counts as a
+// correction of its moved words, and a correction of a moved word takes in all of the added code.
+// `force` skips that check alone, and then the program may do what neither image would.
 pub fn Machine.install(edit self, take plan: Plan, force: Bool = false) fails Refusal {
   spec is_same_firmware = old plan.firmware == old @plan.firmware
   spec has_room = (old plan).stays_within(old @hardware)
   spec before = rom_of(old self)
   spec after = (old plan).words_seen()
-  spec is_safe = keeps_whole(old @plan.corrections, old @cpu.pc, before, after)
-    and keeps_whole(old plan.corrections, old @cpu.pc, before, after)
+  spec is_safe = keeps_whole(old @plan.corrections, old @plan.detours, old @cpu.pc, before, after)
+    and keeps_whole(old plan.corrections, old plan.detours, old @cpu.pc, before, after)
 
   claim succeeds == (is_same_firmware and has_room and (is_safe or force))
   claim if fails { identical(self, old self) } else { @plan == old plan }
   claim identical(@cpu, old @cpu)
+
+  // Unless it's forced, added code that the machine is in stays just as it was.
+  claim if succeeds and not force {
+    every detour in old @plan.detours {
+      if detour.added_at <= @cpu.pc < detour.added_end {
+        reads_the_same(before, rom_of(self), detour.added_at, detour.added_end - 1)
+      }
+    }
+  }
 
   // A refusal gives the first reason that's true.
   claim if fails :other_firmware { not is_same_firmware }

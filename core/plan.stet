@@ -39,6 +39,7 @@ pub type Plan {
 }
   claim @firmware.words.size <= @image_size <= isa.address_count
   claim every correction in @corrections { correction.end() <= @firmware.words.size }
+  claim every detour in @detours { detour.is_in_bounds(@image_size) }
   claim every register in @registers { register.is_in_bounds(@image_size, @spare.size) }
 
   // The ROM has nothing past the firmware's end, so a register supplies each added word.
@@ -164,6 +165,7 @@ fn lay_out(
 ) -> Plan {
   require firmware.words.size <= image.words.size <= isa.address_count
   proved require are_valid(corrections, firmware.words.size)
+  proved require every detour in image.detours { detour.is_in_bounds(image.words.size) }
   proved require grouping.are_in_order(spans)
   proved require every span in spans { span.last < image.words.size and span.size() <= 256 }
   proved require covers_changes(spans, firmware.words, image.words)
@@ -216,14 +218,42 @@ internal fn Plan.words_seen(self) -> List<u16> {
   words
 }
 
-// Whether going from one ROM to the other changes a correction that pc is partway through.
+// Whether going from one ROM to the other changes a correction or an insertion that pc is partway
+// through. One of the two is this plan's.
 internal fn Plan.is_torn_at(self, pc: u16, before: [u16], after: [u16]) -> Bool {
-  require before.size >= @firmware.words.size, after.size >= @firmware.words.size
-  claim result == not keeps_whole(@corrections, pc, before, after)
+  require max(before.size, after.size) >= @image_size
+  claim result == not keeps_whole(@corrections, @detours, pc, before, after)
 
-  @corrections.any(one => {
-    one.address < pc < one.end() and before[one.address..one.end()] != after[one.address..one.end()]
-  })
+  // These are picked out once, since there may be a great many corrections.
+  entered = @detours.filter(detour => detour.added_at <= pc < detour.added_end)
+  changed = @detours.filter(detour => differ(before, after, detour.added_at, detour.added_end))
+
+  @corrections.any(one => is_torn(one.address, one.end(), pc, entered, changed, before, after))
+    or @detours.any(one => is_torn(one.address, one.moved_end, pc, entered, changed, before, after))
+}
+
+// The same, for the words from `start` up to `end` and the added code that any of them were moved
+// to. `entered` has the detours whose added code pc is in, and `changed` those whose code differs.
+fn is_torn(
+  start: Int,
+  end: Int,
+  pc: u16,
+  entered: [Detour],
+  changed: [Detour],
+  before: [u16],
+  after: [u16],
+) -> Bool {
+  require 0 <= start, end <= max(before.size, after.size)
+
+  (start < pc < end or entered.any(detour => detour.moved_any(start, end)))
+    and (differ(before, after, start, end) or changed.any(detour => detour.moved_any(start, end)))
+}
+
+// A word that appears or disappears is changed.
+fn differ(before: [u16], after: [u16], start: Int, end: Int) -> Bool {
+  require 0 <= start < end <= max(before.size, after.size)
+
+  end > min(before.size, after.size) or before[start..end] != after[start..end]
 }
 
 // Returns whether a fetch from each address is diverted.

@@ -193,3 +193,82 @@ test "a plan with insertions belongs to the original firmware" {
   var remade = Machine(firmware().corrected([], [cap]))
   expect remade.install(plan) fails :other_firmware
 }
+
+fn plan_of(corrections: [Correction], insertions: [Insertion]) -> Plan {
+  Plan(firmware(), corrections, insertions: insertions)
+}
+
+// Returns a machine with this plan that's this many instructions into a reading of 60.
+fn partway(plan: Plan, instructions: Size) -> Machine {
+  var machine = Machine(firmware())
+  machine.install(plan)
+  machine.feed([60])
+  _ = machine.run(instructions)
+  machine
+}
+
+test "an insertion goes in at its address, but not between its moved instructions" {
+  var machine = partway(Plan.empty(firmware()), 4)
+  expect machine.pc() == 6
+  machine.install(plan_of([], [cap]))
+  expect machine.run(99).outputs == [100]
+
+  machine = partway(Plan.empty(firmware()), 5)
+  expect machine.install(plan_of([], [cap])) fails :inside_correction(7)
+}
+
+test "added code that the machine is in can be kept, but not removed or led to differently" {
+  var machine = partway(plan_of([], [cap]), 5)
+  expect machine.pc() == 9
+  expect machine.install(Plan.empty(firmware())) fails :inside_correction(9)
+
+  offset = Correction { address: 4, words: Op.add_n.encode(1, 1, n: 7) + Op.output.encode(1) }
+  expect machine.install(plan_of([offset], [cap])) fails :inside_correction(9)
+
+  machine.install(plan_of([triple], [cap]))
+  report = machine.run(99)
+  expect report.outputs == [100] and report.stop == :needs_input
+  machine.install(Plan.empty(firmware()))
+}
+
+test "a machine that's forced out of its added code faults" {
+  var machine = partway(plan_of([], [cap]), 5)
+  machine.install(Plan.empty(firmware()), force: true)
+  expect machine.run(99).stop == :fault(:outside_rom(9))
+
+  // It's at the first word of the cap's code, which would appear.
+  expect machine.install(plan_of([], [cap])) fails :inside_correction(9)
+}
+
+test "an insertion at a lower address moves the added code that the machine is in" {
+  var machine = partway(plan_of([], [cap]), 6)
+  expect machine.install(plan_of([], [cap, nop_at(1)])) fails :inside_correction(11)
+
+  machine = partway(plan_of([], [nop_at(1)]), 2)
+  expect machine.pc() == 9
+  machine.install(plan_of([], [cap, nop_at(1)]))
+  expect machine.run(99).outputs == [100]
+}
+
+test "a correction of a moved word changes when the added code does" {
+  // The routine's own words read the same with either cap.
+  routine = Correction { address: 3, words: firmware().words[3..7] }
+  lower = Insertion { ..cap, words: Op.set.encode(3, n: 90) + cap.words[2..] }
+  var machine = partway(plan_of([routine], [cap]), 3)
+  expect machine.install(plan_of([], [lower])) fails :inside_correction(4)
+
+  machine = partway(plan_of([], [cap]), 3)
+  expect machine.install(plan_of([routine], [lower])) fails :inside_correction(4)
+
+  // This one stops short of the moved words.
+  machine.install(plan_of([Correction { ..routine, words: routine.words[..3] }], [lower]))
+  expect machine.run(99).outputs == [90]
+}
+
+// This is NOTES.md's first open question.
+test "a correction doesn't take in the added code of the other plan" {
+  from_third_word = Correction { address: 5, words: firmware().words[5..7] }
+  var machine = partway(plan_of([from_third_word], []), 4)
+  expect machine.install(plan_of([from_third_word], [nop_at(3)])) fails :inside_correction(6)
+  machine.install(plan_of([], [nop_at(3)]))
+}
