@@ -1,8 +1,12 @@
 // Runs the real machine beside the plain one.
 
-import patchrom { Correction, Firmware, Hardware, Machine, Op, Plan, Report, assemble }
+import patchrom {
+  BadInsertion, Correction, Firmware, Hardware, Insertion, InsertionFlaw, Machine, Op, Plan, Report,
+  assemble,
+}
 import random { Rng }
 import ./plain { PlainMachine }
+import ./plain_image { plain_image }
 import ./programs { image_size, random_address, random_code, random_image, random_word }
 
 fn expect_same_run(
@@ -174,4 +178,77 @@ test "patches all over a full ROM agree with the plain machine, in a run through
   var plain = PlainMachine { rom, patches: plan.registers, spare: plan.spare }
   report = expect_same_run(edit machine, edit plain, 50_000)
   expect report.stop == :paused and report.cycles > 65_536 and report.added_cycles > 192
+}
+
+// Some of these overlap, reach the image's end, or have a bad mark.
+fn random_insertion(edit rng: Rng) -> Insertion {
+  address = if rng.below(2) == 0 { u16(rng.below(8)) } else { random_address(edit rng) + 1 }
+  var words = random_code(edit rng, rng.below(6)), local = List<Int>()
+  for _ in 0..rng.below(3) {
+    mark = rng.below(words.size + 1) - Int(rng.below(20) == 0)
+    if 0 <= mark < words.size { words[mark] = u16(rng.below(words.size + 2)) }
+    if mark != words.size or rng.below(20) == 0 { local.push(mark) }
+  }
+
+  Insertion { address, words, local }
+}
+
+// Returns the flaw if the insertions are refused. Otherwise the chip has to agree in everything
+// with a plain machine that has the same patch registers, and in all but timing with one that has
+// the plain image as its ROM.
+fn insert_at_random(seed: Int, edit tally: Tally) -> InsertionFlaw? {
+  var rng = random.new(seed)
+  rom = random_image(edit rng)
+  wanted = rewritten(edit rng, rom, 0)
+  firmware = Firmware(assemble([rom]))
+  corrections = corrections_for(rom, wanted)
+  insertions = List.filled_by(1 + rng.below(3), _ => random_insertion(edit rng))
+  image = plain_image(wanted, insertions)
+  if image.faults.first() is some(first) {
+    expect firmware.corrected(corrections, insertions) fails BadInsertion(bad) and bad == first
+    return first.flaw
+  }
+
+  expect firmware.corrected(corrections, insertions).words == image.words
+  hardware = Hardware { comparators: 6 + rng.below(10) }
+  plan = Plan(firmware, corrections, hardware, insertions)
+  var machine = Machine(firmware, hardware)
+  machine.install(plan)
+
+  // The plain machine needs a ROM of the full length. A fetch that no register serves finds 0xffff.
+  padded = rom + List.filled(image.words.size - rom.size, u16(0xffff))
+  inputs = List.filled_by(20, _ => random_word(edit rng))
+  var patched = PlainMachine { rom: padded, patches: plan.registers, spare: plan.spare, inputs }
+  var corrected = PlainMachine { rom: image.words, inputs }
+  machine.feed(inputs)
+  for _ in 0..10 {
+    max_instructions = rng.below(20)
+    report = expect_same_run(edit machine, edit patched, max_instructions)
+    cycles = report.cycles - report.added_cycles
+    expect corrected.run(max_instructions)
+      == Report { ..report, cycles, added_cycles: 0, spare_words_used: 0 }
+    expect corrected.pc == patched.pc and corrected.registers == patched.registers
+    expect corrected.ram == patched.ram
+    tally.added_cycles += report.added_cycles
+  }
+
+  tally.installed += 1
+  none
+}
+
+test "random insertions give the plain image or its refusal, and the chip runs that image" (
+  seed: u32,
+) {
+  var tally = Tally {}
+  _ = insert_at_random(seed, edit tally)
+}
+
+test "those random insertions reach diverted code, and every flaw but the image's size" {
+  var tally = Tally {}, flaws = Set<InsertionFlaw>()
+  for seed in 0..500 {
+    if insert_at_random(seed, edit tally) is some(flaw) { flaws.add(flaw) }
+  }
+
+  expect tally.installed > 100 and tally.added_cycles > 1000
+  expect InsertionFlaw.all.filter(flaw => not flaws.has(flaw)) == [:image_too_large]
 }

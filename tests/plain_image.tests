@@ -1,0 +1,81 @@
+// A slow and obvious reading of how insertions make an image. It has its own opcodes, works in
+// Ints, and calls none of the package's functions.
+
+import patchrom { BadInsertion, Insertion, InsertionFlaw }
+
+// The addresses that one insertion moved, and those of its added code.
+pub data Placed { moved: List<Int>, added: List<Int> }
+
+// The words and places only count if there are no faults.
+pub data PlainImage { words: List<u16>, places: List<Placed> = [], faults: List<BadInsertion> = [] }
+
+fn size_of(word: Int) -> Int {
+  if word / 256 >= 0x10 { 2 } else { 1 }
+}
+
+fn addresses(start: Int, end: Int) -> List<Int> { List.filled_by(end - start, i => start + i) }
+
+// `rom` has had its corrections.
+pub fn plain_image(rom: [u16], insertions: [Insertion]) -> PlainImage {
+  var image = PlainImage { words: copy rom }, seconds = Map<Int, Int>()
+  for address in Set.of(insertions.map(insertion => Int(insertion.address))).keys().sorted() {
+    for position, insertion in insertions {
+      if insertion.address != address { continue }
+      image.add(rom, insertion) catch flaw {
+        image.faults.push(BadInsertion { position, flaw })
+        continue
+      }
+
+      if size_of(rom[address]) == 1 { seconds[address + 1] = position }
+    }
+  }
+
+  for second, position in seconds {
+    is_target = addresses(1, image.words.size)
+      .any(at => 0x15 <= image.words[at - 1] / 256 <= 0x1a and image.words[at] == second)
+    if is_target {
+      image.faults.push(BadInsertion { position, flaw: :jump_to_second })
+    }
+  }
+
+  image
+}
+
+fn PlainImage.add(edit self, rom: [u16], insertion: Insertion) fails InsertionFlaw {
+  start = @words.size
+  address = Int(insertion.address)
+  if @places.any(place => place.moved.has(address)) { fail :overlap }
+
+  var moved = List<Int>(), at = address
+  while at < address + 2 {
+    word = Int(rom.get(at) else fail :past_end)
+    opcode = word / 256
+    set = 0x1000 + word / 16 % 16 * 16
+    if opcode > 0x1a { fail :illegal_instruction }
+    if at + size_of(word) > rom.size { fail :past_end }
+    if at == address and opcode is 0x00 | 0x0d { fail :nothing_follows }
+    match opcode {
+      0x0c => moved.extend([set, at])
+      0x16 => moved.extend([set, at + 2, 0x1500, Int(rom[at + 1])])
+      else => moved.extend(rom[at..at + size_of(word)].map(part => Int(part)))
+    }
+
+    at += size_of(word)
+  }
+
+  for mark in insertion.local {
+    if not 0 <= mark < insertion.words.size { fail :stray_mark }
+    if insertion.words[mark] > insertion.words.size { fail :local_too_far }
+  }
+
+  own = List.filled_by(
+    insertion.words.size,
+    i => insertion.words[i] + if insertion.local.has(i) { start } else { 0 },
+  )
+  added = own + moved + [0x1500, at]
+  if start + added.size > 65_536 { fail :image_too_large }
+
+  (@words[address], @words[address + 1]) = (0x1500, u16(start))
+  @words.extend(added.map(word => u16(word)))
+  @places.push(Placed { moved: addresses(address, at), added: addresses(start, @words.size) })
+}
