@@ -1,14 +1,22 @@
 // Compares random installs with a plain reading of the rule, which goes by whole images and calls
 // none of the package's functions.
 
-import patchrom { Correction, Firmware, Hardware, Machine, Plan, Refusal, assemble }
+import patchrom { Correction, Firmware, Hardware, Insertion, Machine, Plan, Refusal, assemble }
 import random { Rng }
+import ./plain_image { Placed, plain_image }
 
 // The firmware is a loop of this many nops, so pc visits every address that a correction can have.
 const size = 10
 const nop: u16 = 0x0100
 
-data Patched { corrections: List<Correction> = [], words: List<u16> = List.filled(size, nop) }
+const rom: List<u16> = List.filled(size, nop) + [0x1500, 0]
+
+data Patched {
+  corrections: List<Correction> = [],
+  insertions: List<Insertion> = [],
+  words: List<u16> = rom,
+  places: List<Placed> = [],
+}
 
 // The corrections may touch, overlap, be empty, or leave words as they were. A changed word is
 // still a nop, since the chip ignores its register fields.
@@ -25,26 +33,57 @@ fn random_patch(edit rng: Rng) -> Patched {
   patched
 }
 
+// Half the time it starts from the installed insertions, so that added code often stays as it was.
+fn Patched.add_insertions(edit self, edit rng: Rng, installed: Patched) {
+  if rng.below(2) == 0 { @insertions = installed.insertions }
+  for _ in 0..rng.below(3) {
+    words = List.filled_by(rng.below(3), _ => nop + u16(rng.below(2)))
+    insertions = @insertions + [Insertion { address: u16(rng.below(size + 1)), words }]
+    if insertions.size <= 2 and plain_image(@words, insertions).faults.is_empty() {
+      @insertions = insertions
+    }
+  }
+
+  if not @insertions.is_empty() and rng.below(4) == 0 { @insertions[0].words.reverse() }
+  image = plain_image(@words, @insertions)
+  (@words, @places) = (image.words, image.places)
+}
+
 fn would_tear(installed: Patched, next: Patched, pc: u16) -> Bool {
-  for correction in installed.corrections + next.corrections {
-    addresses = List.filled_by(correction.words.size, i => correction.address + i)
-    is_changed = addresses.any(address => installed.words[address] != next.words[address])
-    if addresses.has(pc) and addresses[0] != pc and is_changed { return true }
+  for patched in [installed, next] {
+    corrected = patched.corrections.map(one => List.filled_by(one.words.size, i => one.address + i))
+    for own in corrected + patched.places.map(place => copy place.moved) {
+      added = patched.places
+        .filter(place => place.moved.any(at => own.has(at)))
+        .flat_map(place => copy place.added)
+      is_changed = (own + added).any(at => installed.words.get(at) != next.words.get(at))
+      is_partway = (own.has(pc) and own[0] != pc) or added.has(pc)
+      if is_partway and is_changed { return true }
+    }
   }
 
   false
 }
 
-data Tally { installed: Int = 0, too_large: Int = 0, torn: Int = 0, forced: Int = 0 }
+data Tally {
+  installed: Int = 0,
+  too_large: Int = 0,
+  torn: Int = 0,
+  forced: Int = 0,
+  kept_added_code: Int = 0,
+  torn_added_code: Int = 0,
+}
 
-fn install_at_random(seed: Int, edit tally: Tally) {
+fn install_at_random(seed: Int, edit tally: Tally, inserts: Bool = false) {
   var rng = random.new(seed)
-  firmware = Firmware(assemble([List.filled(size, nop), [0x1500, 0]]))
+  firmware = Firmware(assemble([rom]))
   var machine = Machine(firmware, Hardware { comparators: 2 }), installed = Patched {}
   for _ in 0..30 {
     _ = machine.run(rng.below(4))
-    next = random_patch(edit rng)
-    plan = Plan(firmware, next.corrections, Hardware { comparators: 1 + rng.below(3) })
+    var next = random_patch(edit rng)
+    if inserts { next.add_insertions(edit rng, installed) }
+    hardware = Hardware { comparators: 1 + rng.below(3) }
+    plan = Plan(firmware, next.corrections, hardware, next.insertions)
     force = rng.below(4) == 0
     pc = machine.pc()
     earlier = copy machine.plan
@@ -58,9 +97,15 @@ fn install_at_random(seed: Int, edit tally: Tally) {
       expect machine.install(plan) fails :inside_correction(at) and at == pc
       expect machine.plan == earlier
       tally.torn += 1
+      if pc >= rom.size { tally.torn_added_code += 1 }
     } else {
       machine.install(plan, force)
       expect machine.plan == plan
+      if not force and installed.places.first_where(place => place.added.has(pc)) is some(place) {
+        expect place.added.all(at => next.words.get(at) == installed.words[at])
+        tally.kept_added_code += 1
+      }
+
       installed = next
       if is_torn { tally.forced += 1 } else { tally.installed += 1 }
     }
@@ -81,4 +126,17 @@ test "those random installs reach every outcome" {
     and tally.too_large > 100
     and tally.torn > 500
     and tally.forced > 100
+}
+
+test "with insertions too, an install is refused just when it would tear one, or doesn't fit" (
+  seed: u32,
+) {
+  var tally = Tally {}
+  install_at_random(seed, edit tally, inserts: true)
+}
+
+test "those random installs find the machine in added code, both kept and torn" {
+  var tally = Tally {}
+  for seed in 0..300 { install_at_random(seed, edit tally, inserts: true) }
+  expect tally.kept_added_code > 100 and tally.torn_added_code > 500 and tally.installed > 500
 }
