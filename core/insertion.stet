@@ -1,6 +1,8 @@
 // Makes room for new code. The instructions at an insertion's address give way to a jump, which
 // leads to added code at the image's end: the new words, those instructions, and a jump back.
 
+part insertion_rules, proofs/insertion
+
 import ./isa { Op, address_count }
 
 // Words to run just before the instruction at an address. `local` has the indexes of those that
@@ -43,6 +45,29 @@ pub data Layout { words: List<u16>, detours: List<Detour> }
 // Adds the insertions, which may come in any order, to an image that has had its corrections.
 pub fn insert(image: [u16], insertions: [Insertion]) -> Layout fails BadInsertion {
   require image.size <= address_count
+  claim never panics
+  claim terminates
+  claim if succeeds { is_laid_out(image, insertions, result.words, result.detours) }
+  claim if insertions.is_empty() {
+    succeeds and result.words == image and result.detours.is_empty()
+  }
+
+  // Nothing's wrong with a set that's accepted, and a refusal names a real flaw.
+  claim if succeeds {
+    are_sound(image, insertions) and every insertion in insertions {
+      not jumps_to_second(image, insertion.address, result.words)
+    }
+  }
+
+  claim if fails BadInsertion(bad) {
+    if bad.flaw == :jump_to_second {
+      insertions.get(bad.position) is some(insertion)
+        and lay_out(image, insertions) returns finished
+        and jumps_to_second(image, insertion.address, finished.words)
+    } else {
+      has_flaw(image, insertions, bad.position, bad.flaw)
+    }
+  }
 
   layout = lay_out(image, insertions)
   if insertions.is_empty() { return layout }
@@ -62,6 +87,9 @@ pub fn insert(image: [u16], insertions: [Insertion]) -> Layout fails BadInsertio
 // Returns whether a jump, call or branch goes to each address. Code can't be told from tables and
 // operands, so any two adjacent words count.
 fn jump_targets(words: [u16]) -> List<Bool> {
+  claim result.size == address_count
+  claim every address, is_target in result { is_target == jumps_to(words, address) }
+
   var is_target = List.filled(address_count, false)
   for at in 1..words.size {
     if isa.decode(words[at - 1]).0 is some(op) and op.has_target() { is_target[words[at]] = true }
@@ -70,12 +98,26 @@ fn jump_targets(words: [u16]) -> List<Bool> {
   is_target
 }
 
+// Finishes the image, and finds every flaw but a jump to a second moved instruction.
 fn lay_out(image: [u16], insertions: [Insertion]) -> Layout fails BadInsertion {
   require image.size <= address_count
+  claim never panics
+  claim terminates
+  claim if succeeds { is_laid_out(image, insertions, result.words, result.detours) }
+  claim if succeeds { are_sound(image, insertions) }
+  claim if fails BadInsertion(bad) { has_flaw(image, insertions, bad.position, bad.flaw) }
 
   var words = copy image, detours = List<Detour>()
-  positions = List.filled_by(insertions.size, position => position)
-  for position in positions.sorted_by(position => insertions[position].address) {
+  order = positions_by_address(insertions)
+  proof order_is_ignored(image, insertions, order)
+  for done, position in order {
+    invariant detours.size == done and every i, detour in detours { detour.position == order[i] }
+    invariant words.size == image.size + added_by(image, insertions, order[..done])
+    invariant are_in_sequence(detours, image.size, words.size)
+    invariant every detour in detours { is_in_place(image, insertions, detour, words) }
+    invariant keeps_the_rest(image, detours, words)
+    invariant every detour in detours { is_sound_alone(image, insertions[detour.position]) }
+
     insertion = insertions[position]
     address = insertion.address
     if detours.last() is some(earlier) and address < earlier.moved_end {
@@ -92,11 +134,48 @@ fn lay_out(image: [u16], insertions: [Insertion]) -> Layout fails BadInsertion {
     detours.push(Detour { position, address, moved_end, added_at, added_end: words.size })
   }
 
+  prove is_laid_out(image, insertions, words, detours)
+  prove words.size == image.size + insertions.sum(one => added_size(image, one))
+  prove every insertion in insertions { is_sound_alone(image, insertion) }
+  proof none_overlap(image, insertions, words, detours)
   Layout { words, detours }
+}
+
+fn positions_by_address(insertions: [Insertion]) -> List<Int> {
+  claim is_permutation(result, range_list(0, insertions.size))
+  claim result.size == insertions.size
+    and every position in result { 0 <= position < insertions.size }
+  claim every position in 0..insertions.size { result.has(position) }
+  claim every j in 0..result.size {
+    every i in 0..j {
+      result[i] != result[j] and insertions[result[i]].address <= insertions[result[j]].address
+    }
+  }
+
+  positions = List.filled_by(insertions.size, position => position)
+  prove positions == range_list(0, insertions.size)
+  positions.sorted_by(position => insertions[position].address)
 }
 
 // Returns the address after the moved instructions, and the added code that would go at `start`.
 fn Insertion.detour_from(self, image: [u16], start: Size) -> (Size, List<u16>) fails Flaw {
+  require image.size <= address_count
+  claim if succeeds {
+    is_sound_alone(image, self) and start + result.1.size <= address_count
+  }
+
+  claim if succeeds {
+    result.0 == moved_end_of(image, @address) and result.1 == added_code(image, self, start)
+  }
+
+  claim if fails Flaw(flaw) {
+    if flaw == :image_too_large {
+      start + added_size(image, self) > address_count
+    } else {
+      has_own_flaw(image, self, flaw)
+    }
+  }
+
   first = op_at(image, @address)
   if first is :halt | :jump_to { fail :nothing_follows }
 
@@ -117,10 +196,20 @@ fn Insertion.detour_from(self, image: [u16], start: Size) -> (Size, List<u16>) f
   // This sets a word and doesn't add to it, so it's harmless to mark one twice.
   var own = copy @words
   for mark in @local { own[mark] = u16(start + @words[mark]) }
+  prove own == placed_words(self, start)
   (moved_end, own + moved + Op.jump.encode(n: u16(moved_end)))
 }
 
 fn op_at(image: [u16], address: Size) -> Op fails Flaw {
+  claim if succeeds {
+    op_in(image, address) == result and address + result.size <= image.size
+  }
+
+  claim if fails Flaw(flaw) {
+    (flaw == :past_end and end_of(image, address) > image.size)
+      or (flaw == :illegal_instruction and is_illegal(image, address))
+  }
+
   word = image.get(address) else fail :past_end
   op = isa.decode(word).0 else fail :illegal_instruction
   if address + op.size > image.size { fail :past_end }
@@ -130,6 +219,8 @@ fn op_at(image: [u16], address: Size) -> Op fails Flaw {
 // Returns words that do what the instruction at this address does, wherever they're put.
 fn relocated(image: [u16], address: u16, op: Op) -> List<u16> {
   require address + Int(op.size) <= image.size
+  proved require op_in(image, address) == op
+  claim result == moved_copy(image, address)
 
   a = isa.decode(image[address]).1
   match op {

@@ -1,0 +1,157 @@
+// What the claims mean by a finished image and by each flaw. This is never built, and all that it
+// shares with the code is the table of opcodes.
+
+part of insertion
+
+// Whether `words` is the image with just these insertions, and the detours say where each went.
+pub spec fn is_laid_out(
+  image: [u16],
+  insertions: [Insertion],
+  words: [u16],
+  detours: [Detour],
+) -> Bool {
+  detours.size == insertions.size
+    and (every position in 0..insertions.size {
+      any detour in detours { detour.position == position }
+    })
+    and are_in_sequence(detours, image.size, words.size)
+    and (every detour in detours { is_in_place(image, insertions, detour, words) })
+    and keeps_the_rest(image, detours, words)
+}
+
+// They're in order of address, and their added code fills all from the old end to the new one.
+spec fn are_in_sequence(detours: [Detour], old_size: Int, new_size: Int) -> Bool {
+  old_size <= new_size <= 65_536
+    and new_size
+      == (if detours.is_empty() { old_size } else { detours[detours.size - 1].added_end })
+    and every j, detour in detours {
+      detour.added_at == (if j == 0 { old_size } else { detours[j - 1].added_end })
+        and every i in 0..j { detours[i].moved_end <= detour.address }
+    }
+}
+
+spec fn is_in_place(image: [u16], insertions: [Insertion], detour: Detour, words: [u16]) -> Bool {
+  insertions.get(detour.position) is some(insertion)
+    and detour.address == insertion.address
+    and detour.moved_end == moved_end_of(image, detour.address)
+    and detour.address + 2
+      <= detour.moved_end
+      <= image.size
+      <= detour.added_at
+      < detour.added_end
+      <= words.size
+    and words[detour.address] == 0x1500
+    and words[detour.address + 1] == detour.added_at
+    and words[detour.added_at..detour.added_end] == added_code(image, insertion, detour.added_at)
+}
+
+spec fn keeps_the_rest(image: [u16], detours: [Detour], words: [u16]) -> Bool {
+  every address, word in image {
+    words.get(address) == word
+      or any detour in detours { detour.address <= address < detour.address + 2 }
+  }
+}
+
+spec fn added_code(image: [u16], insertion: Insertion, start: Int) -> [u16] {
+  claim result.size == added_size(image, insertion)
+
+  back = [0x1500, u16.wrap(moved_end_of(image, insertion.address))]
+  placed_words(insertion, start) + moved_code(image, insertion.address) + back
+}
+
+spec fn added_size(image: [u16], insertion: Insertion) -> Int {
+  insertion.words.size + moved_code(image, insertion.address).size + 2
+}
+
+spec fn placed_words(insertion: Insertion, start: Int) -> [u16] {
+  range_list(0, insertion.words.size).map(i => {
+    u16.wrap((insertion.words.get(i) else 0) + if insertion.local.has(i) { start } else { 0 })
+  })
+}
+
+spec fn moved_code(image: [u16], address: Int) -> [u16] {
+  moved_copy(image, address)
+    + if moves_two(image, address) { moved_copy(image, address + 1) } else { [] }
+}
+
+// 0x10 is the opcode of `set`, and 0x15 is that of `jump`.
+spec fn moved_copy(image: [u16], address: Int) -> [u16] {
+  op = op_in(image, address) else return []
+  if address + op.size > image.size { return [] }
+  set = u16(0x1000 + image[address] / 16 % 16 * 16)
+  match op {
+    :here => [set, u16.wrap(address)]
+    :call => [set, u16.wrap(address + 2), 0x1500, image[address + 1]]
+    else => image[address..address + op.size]
+  }
+}
+
+spec fn op_in(image: [u16], address: Int) -> Op? { isa.op_of(try image.get(address)) }
+
+// What's illegal or outside the image counts as one word.
+spec fn end_of(image: [u16], address: Int) -> Int {
+  address + if op_in(image, address) is some(op) { Int(op.size) } else { 1 }
+}
+
+spec fn moves_two(image: [u16], address: Int) -> Bool {
+  op_in(image, address) is some(op) and op.size == 1
+}
+
+spec fn moved_end_of(image: [u16], address: Int) -> Int {
+  end_of(image, if moves_two(image, address) { address + 1 } else { address })
+}
+
+spec fn is_illegal(image: [u16], address: Int) -> Bool {
+  image.get(address) is some(word) and isa.op_of(word) is none
+}
+
+// Whether none of them has a flaw, leaving aside jumps to a second moved instruction.
+spec fn are_sound(image: [u16], insertions: [Insertion]) -> Bool {
+  every position, insertion in insertions {
+    is_sound_alone(image, insertion)
+      and not has_flaw(image, insertions, position, :overlap)
+      and not has_flaw(image, insertions, position, :image_too_large)
+  }
+}
+
+spec fn is_sound_alone(image: [u16], insertion: Insertion) -> Bool {
+  not has_own_flaw(image, insertion, :illegal_instruction)
+    and not has_own_flaw(image, insertion, :past_end)
+    and not has_own_flaw(image, insertion, :nothing_follows)
+    and not has_own_flaw(image, insertion, :stray_mark)
+    and not has_own_flaw(image, insertion, :local_too_far)
+}
+
+spec fn has_flaw(image: [u16], insertions: [Insertion], position: Int, flaw: Flaw) -> Bool {
+  insertion = insertions.get(position) else return false
+  match flaw {
+    :overlap => any i, other in insertions {
+      i != position and other.address <= insertion.address < moved_end_of(image, other.address)
+    }
+    :image_too_large => image.size + insertions.sum(one => added_size(image, one)) > 65_536
+    else => has_own_flaw(image, insertion, flaw)
+  }
+}
+
+// The flaws that don't depend on the other insertions.
+spec fn has_own_flaw(image: [u16], insertion: Insertion, flaw: Flaw) -> Bool {
+  Insertion { address, words, local } = insertion
+  match flaw {
+    :illegal_instruction =>
+      is_illegal(image, address) or (moves_two(image, address) and is_illegal(image, address + 1))
+    :past_end => moved_end_of(image, address) > image.size
+    :nothing_follows => op_in(image, address) is some(:halt | :jump_to)
+    :stray_mark => any mark in local { mark < 0 or mark >= words.size }
+    :local_too_far => any mark in local { words.get(mark) is some(word) and word > words.size }
+    :jump_to_second | :overlap | :image_too_large => false
+  }
+}
+
+spec fn jumps_to_second(image: [u16], address: Int, finished: [u16]) -> Bool {
+  moves_two(image, address) and jumps_to(finished, address + 1)
+}
+
+// The opcodes from 0x15 to 0x1a are those of `jump`, `call` and the four branches.
+spec fn jumps_to(words: [u16], address: Int) -> Bool {
+  any at in 1..words.size { 0x15 <= words[at - 1] / 256 <= 0x1a and words[at] == address }
+}
