@@ -1,9 +1,10 @@
 // Makes room for new code. The instructions at an insertion's address give way to a jump, which
 // leads to added code at the image's end: the new words, those instructions, and a jump back.
 
-part insertion_rules, proofs/insertion
+part insertion_rules, proofs/insertion, proofs/detours
 
 import ./isa { Op, address_count }
+import ./model { State, Trace }
 
 // Words to run just before the instruction at an address. `local` has the indexes of those that
 // count from the start of `words`. Each of them gets the address where the words land added to it.
