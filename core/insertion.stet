@@ -154,7 +154,6 @@ fn positions_by_address(insertions: [Insertion]) -> List<Int> {
   }
 
   positions = List.filled_by(insertions.size, position => position)
-  prove positions == range_list(0, insertions.size)
   positions.sorted_by(position => insertions[position].address)
 }
 

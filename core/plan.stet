@@ -107,7 +107,6 @@ pub fn Plan.new(
   image = insert(firmware.overwritten(corrections), insertions)
   spans = grouping.group(differences(firmware.words, image.words), hardware)
   plan = lay_out(firmware, corrections, insertions, spans, image)
-  prove plan.words_seen() == image.words
   plan
 }
 

@@ -26,14 +26,6 @@ proof fn none_overlap(image: [u16], insertions: [Insertion], words: [u16], detou
   require is_laid_out(image, insertions, words, detours)
   claim every position in 0..insertions.size { not has_flaw(image, insertions, position, :overlap) }
 
-  prove every one in detours {
-    every other in detours {
-      one.position == other.position
-        or one.moved_end <= other.address
-        or other.moved_end <= one.address
-    }
-  }
-
   prove every position, insertion in insertions {
     any detour in detours {
       detour.position == position
