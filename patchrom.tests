@@ -40,7 +40,7 @@ test "a refusal says what's wrong" {
 
 test "a bad insertion's message says which and why" {
   good = Insertion { address: 0, words: [] }
-  expect run(image(), [], [], 0, insertions: [good, good]) fails BadInsertion(bad)
+  expect run_with_insertions(image(), [], [good, good], [], 0) fails BadInsertion(bad)
     and "{bad}" == "the insertion at index 1 would move a word that another insertion moves"
 
   expect InsertionFlaw.all.map(flaw => "{BadInsertion { position: 2, flaw }}") == [
@@ -69,12 +69,24 @@ test "a call that's given no hardware keeps to the default chip's limits" {
   nine_apart = List.filled_by(9, i => fix(u16(32 * i), [1]))
   expect Plan(rom, nine_apart) fails DoesNotFit.needs_comparators(9)
   expect run(bytes, nine_apart, [], 0) fails DoesNotFit.needs_comparators(9)
+  expect Plan.with_insertions(rom, nine_apart, []) fails DoesNotFit.needs_comparators(9)
+  expect run_with_insertions(bytes, nine_apart, [], [], 0) fails DoesNotFit.needs_comparators(9)
 
   // Five diversions take all but the three words that are substituted.
   too_long = [fix(0, List.filled(133, u16(1)))]
   expect Plan(rom, too_long) fails DoesNotFit.needs_spare_words(130)
   expect run(bytes, too_long, [], 0) fails DoesNotFit.needs_spare_words(130)
 }
+
+// This wouldn't compile if the calls that take no insertions could fail with BadInsertion.
+fn with_no_insertions(corrections: [Correction]) -> Bool
+    fails BadImage | BadCorrection | DoesNotFit {
+  rom = Firmware(image())
+  Plan(rom, corrections).image_size == rom.corrected(corrections).words.size
+    and run(image(), corrections, [5], 99).outputs == [15]
+}
+
+expect with_no_insertions([fix(2, [10])])
 
 test "no input makes it panic" (
   words: List<u16>,

@@ -22,11 +22,11 @@ pub fn patched_matches_corrected(
   address: u16,
 ) -> Bool {
   claim if succeeds { result }
-  claim if Plan(original, corrections, hardware, insertions) succeeds { succeeds }
+  claim if Plan.with_insertions(original, corrections, insertions, hardware) succeeds { succeeds }
 
   var patched = Machine(original, hardware)
-  var remade = Machine(original.corrected(corrections, insertions))
-  patched.install(Plan(original, corrections, hardware, insertions))
+  var remade = Machine(original.corrected_with_insertions(corrections, insertions))
+  patched.install(Plan.with_insertions(original, corrections, insertions, hardware))
   patched.feed(inputs)
   remade.feed(inputs)
 
@@ -90,10 +90,10 @@ pub fn installs_only_between_corrections(
 
   var machine = copy start
   machine.install(
-    Plan(start.plan.firmware, outgoing, planned_for, outgoing_insertions),
+    Plan.with_insertions(start.plan.firmware, outgoing, outgoing_insertions, planned_for),
     force: true,
   )
-  plan = Plan(start.plan.firmware, incoming, start.hardware, incoming_insertions)
+  plan = Plan.with_insertions(start.plan.firmware, incoming, incoming_insertions, start.hardware)
   machine.install(plan) catch _ { return false }
   true
 }

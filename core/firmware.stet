@@ -160,27 +160,10 @@ pub spec fn reads_the_same(before: [u16], after: [u16], first: Int, last: Int) -
 }
 
 // Returns the firmware that the chip should have been made with. Corrections may come in any order,
-// and may overlap where they agree. Insertions may also come in any order, and make it longer.
-pub fn Firmware.corrected(self, corrections: [Correction], insertions: [Insertion] = []) -> Firmware
-    fails BadCorrection | BadInsertion {
-  claim if insertions.is_empty() { succeeds == are_valid(corrections, @words.size) }
-  claim if succeeds and insertions.is_empty() { is_corrected(@words, corrections, result.words) }
-
-  // The corrections apply first, and are the first to be refused.
-  claim (fails BadCorrection) == not are_valid(corrections, @words.size)
-  claim if fails BadCorrection(reason) { @overwritten(corrections) fails reason }
-  claim if fails BadInsertion(reason) { insert(@overwritten(corrections), insertions) fails reason }
-  claim if succeeds {
-    result.words == insert(@overwritten(corrections), insertions).words
-  }
-
-  Firmware { words: insert(@overwritten(corrections), insertions).words }
-}
-
-// Returns the image's words with the corrections in place.
-internal fn Firmware.overwritten(self, corrections: [Correction]) -> List<u16> fails BadCorrection {
+// and may overlap where they agree.
+pub fn Firmware.corrected(self, corrections: [Correction]) -> Firmware fails BadCorrection {
   claim succeeds == are_valid(corrections, @words.size)
-  claim if succeeds { is_corrected(@words, corrections, result) }
+  claim if succeeds { is_corrected(@words, corrections, result.words) }
 
   // A refusal never sends the caller to a correction or an address that has nothing wrong with it.
   claim if fails :outside_image(position) {
@@ -214,5 +197,25 @@ internal fn Firmware.overwritten(self, corrections: [Correction]) -> List<u16> f
   }
 
   prove every correction in corrections { is_in_place(correction, words) }
-  words
+  Firmware { words }
+}
+
+// The same, but then it adds the insertions, which may also come in any order and make it longer.
+pub fn Firmware.corrected_with_insertions(
+  self,
+  corrections: [Correction],
+  insertions: [Insertion],
+) -> Firmware fails BadCorrection | BadInsertion {
+  // The corrections apply first, and are the first to be refused.
+  claim (fails BadCorrection) == not are_valid(corrections, @words.size)
+  claim if fails BadCorrection(reason) { @corrected(corrections) fails reason }
+  claim if fails BadInsertion(reason) {
+    insert(@corrected(corrections).words, insertions) fails reason
+  }
+
+  claim if succeeds {
+    result.words == insert(@corrected(corrections).words, insertions).words
+  }
+
+  Firmware { words: insert(@corrected(corrections).words, insertions).words }
 }

@@ -52,22 +52,67 @@ pub type Plan {
     every i in 0..j { @registers[i].last() < @registers[j].first() }
   }
 
-// Fits the corrections and insertions into the hardware, with as little spare memory as possible. A
-// word that's "corrected" to what it already was needs nothing, but every added word counts.
+// Fits the corrections into the hardware, with as little spare memory as possible. A word that's
+// "corrected" to what it already was needs nothing.
 pub fn Plan.new(
   firmware: Firmware,
   corrections: [Correction],
   hardware: Hardware = Hardware {},
-  insertions: [Insertion] = [],
+) -> Plan fails BadCorrection | DoesNotFit {
+  claim never panics
+  claim terminates
+  claim if succeeds {
+    is_corrected(firmware.words, corrections, result.words_seen())
+      and result.words_seen() == firmware.corrected(corrections).words
+  }
+
+  claim if succeeds {
+    result.stays_within(hardware)
+      and result.firmware == firmware
+      and result.corrections == corrections
+      and result.detours.is_empty()
+  }
+
+  claim if succeeds {
+    result == Plan.with_insertions(firmware, corrections, [], hardware)
+  }
+
+  // Corrections that can be made to fit are never turned away, and no other choice of addresses for
+  // the comparators would take less spare memory, given that each diversion has its own.
+  claim every rival: List<Span> {
+    if are_valid(corrections, firmware.words.size)
+        and covers_changes(rival, firmware.words, firmware.corrected(corrections).words)
+        and grouping.have_room(rival, hardware) {
+      succeeds and result.spare.size <= grouping.spare_words_of(rival)
+    }
+  }
+
+  claim (fails BadCorrection) == not are_valid(corrections, firmware.words.size)
+  claim if fails BadCorrection(reason) { firmware.corrected(corrections) fails reason }
+
+  // A refusal asks for just as many comparators or spare words as the changed words would take.
+  claim if fails DoesNotFit(reason) {
+    changed = differences(firmware.words, firmware.corrected(corrections).words)
+    grouping.is_shortfall(reason, changed, hardware)
+  }
+
+  Plan.with_insertions(firmware, corrections, [], hardware) catch BadInsertion(bad) {
+    panic("there were no insertions, but {bad}")
+  }
+}
+
+// The same, with insertions too. Every added word counts as changed. It's a call of its own so that
+// those who give no insertions don't have to handle BadInsertion.
+pub fn Plan.with_insertions(
+  firmware: Firmware,
+  corrections: [Correction],
+  insertions: [Insertion],
+  hardware: Hardware = Hardware {},
 ) -> Plan fails BadCorrection | BadInsertion | DoesNotFit {
   claim never panics
   claim terminates
   claim if succeeds {
-    result.words_seen() == firmware.corrected(corrections, insertions).words
-  }
-
-  claim if succeeds and insertions.is_empty() {
-    is_corrected(firmware.words, corrections, result.words_seen())
+    result.words_seen() == firmware.corrected_with_insertions(corrections, insertions).words
   }
 
   claim if succeeds {
@@ -75,12 +120,12 @@ pub fn Plan.new(
       and result.firmware == firmware
       and result.corrections == corrections
       and result.insertions == insertions
-      and result.detours == insert(firmware.overwritten(corrections), insertions).detours
+      and result.detours == insert(firmware.corrected(corrections).words, insertions).detours
   }
 
   // An image that can be made to fit is never turned away, and no other choice of addresses for the
   // comparators would take less spare memory, given that each diversion has its own.
-  claim if firmware.corrected(corrections, insertions) returns image {
+  claim if firmware.corrected_with_insertions(corrections, insertions) returns image {
     every rival: List<Span> {
       if covers_changes(rival, firmware.words, image.words)
           and grouping.have_room(rival, hardware) {
@@ -91,20 +136,21 @@ pub fn Plan.new(
 
   claim (fails BadCorrection) == not are_valid(corrections, firmware.words.size)
   claim if fails BadCorrection(reason) {
-    firmware.corrected(corrections, insertions) fails BadCorrection(reason)
+    firmware.corrected_with_insertions(corrections, insertions) fails BadCorrection(reason)
   }
 
   claim if fails BadInsertion(reason) {
-    firmware.corrected(corrections, insertions) fails BadInsertion(reason)
+    firmware.corrected_with_insertions(corrections, insertions) fails BadInsertion(reason)
   }
 
   // A refusal asks for just as many comparators or spare words as the changed words would take.
   claim if fails DoesNotFit(reason) {
-    changed = differences(firmware.words, firmware.corrected(corrections, insertions).words)
+    changed =
+      differences(firmware.words, firmware.corrected_with_insertions(corrections, insertions).words)
     grouping.is_shortfall(reason, changed, hardware)
   }
 
-  image = insert(firmware.overwritten(corrections), insertions)
+  image = insert(firmware.corrected(corrections).words, insertions)
   spans = grouping.group(differences(firmware.words, image.words), hardware)
   plan = lay_out(firmware, corrections, insertions, spans, image)
   plan

@@ -205,13 +205,14 @@ fn insert_at_random(seed: Int, edit tally: Tally) -> InsertionFlaw? {
   insertions = List.filled_by(1 + rng.below(3), _ => random_insertion(edit rng))
   image = plain_image(wanted, insertions)
   if image.faults.first() is some(first) {
-    expect firmware.corrected(corrections, insertions) fails BadInsertion(bad) and bad == first
+    expect firmware.corrected_with_insertions(corrections, insertions) fails BadInsertion(bad)
+      and bad == first
     return first.flaw
   }
 
-  expect firmware.corrected(corrections, insertions).words == image.words
+  expect firmware.corrected_with_insertions(corrections, insertions).words == image.words
   hardware = Hardware { comparators: 6 + rng.below(10) }
-  plan = Plan(firmware, corrections, hardware, insertions)
+  plan = Plan.with_insertions(firmware, corrections, insertions, hardware)
   var machine = Machine(firmware, hardware)
   machine.install(plan)
 

@@ -50,14 +50,17 @@ fn run_side_by_side(seed: Int, counts: Bool, edit tally: Tally) {
     nops = List.filled(rng.below(3), Op.nop.encode()[0])
     words = if counts { nops + Op.add_n.encode(14, 14, n: 1) } else { nops }
     insertion = Insertion { address: program.starts[rng.below(program.starts.size)], words }
-    _ = firmware.corrected([], insertions + [insertion]) catch BadInsertion(_) { continue }
+    _ = firmware.corrected_with_insertions([], insertions + [insertion]) catch BadInsertion(_) {
+      continue
+    }
+
     insertions.push(insertion)
   }
 
   seconds =
     insertions.filter(one => op_at(program, one.address).size == 1).map(one => one.address + 1)
   var original = Machine(firmware), patched = Machine(firmware, hardware)
-  patched.install(Plan(firmware, [], hardware, insertions))
+  patched.install(Plan.with_insertions(firmware, [], insertions, hardware))
   inputs = List.filled_by(20, _ => u16(rng.below(40)))
   original.feed(inputs)
   patched.feed(inputs)

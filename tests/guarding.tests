@@ -83,7 +83,7 @@ fn install_at_random(seed: Int, edit tally: Tally, inserts: Bool = false) {
     var next = random_patch(edit rng)
     if inserts { next.add_insertions(edit rng, installed) }
     hardware = Hardware { comparators: 1 + rng.below(3) }
-    plan = Plan(firmware, next.corrections, hardware, next.insertions)
+    plan = Plan.with_insertions(firmware, next.corrections, next.insertions, hardware)
     force = rng.below(4) == 0
     pc = machine.pc()
     earlier = copy machine.plan

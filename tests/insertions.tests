@@ -33,11 +33,11 @@ fn nop_at(address: u16) -> Insertion { Insertion { address, words: Op.nop.encode
 fn jump(to: u16) -> List<u16> { Op.jump.encode(n: to) }
 
 fn run_capped(hardware: Hardware) -> Report {
-  patchrom.run(valve(), [], [10, 60], 99, hardware, [cap])
+  patchrom.run_with_insertions(valve(), [], [cap], [10, 60], 99, hardware)
 }
 
 test "the cap's code goes at the image's end, and the chip runs it" {
-  expect firmware().corrected([], [cap]) == Firmware(assemble([
+  expect firmware().corrected_with_insertions([], [cap]) == Firmware(assemble([
     copy firmware().words[..6],
     jump(9),                         // 6
     [0],                             // 8
@@ -56,7 +56,7 @@ test "the cap's code goes at the image's end, and the chip runs it" {
 
 test "added words are planned like any others, and a diversion may cross the old end" {
   three = Hardware { comparators: 3 }
-  expect Plan(firmware(), [], three, [cap]).registers == [
+  expect Plan.with_insertions(firmware(), [], [cap], three).registers == [
     :substitute(Substitution { address: 6, word: 0x1500 }),
     :substitute(Substitution { address: 7, word: 9 }),
     :divert(Diversion { address: 9, size: 10, spare_at: 0 }),
@@ -72,7 +72,7 @@ test "added words are planned like any others, and a diversion may cross the old
   }
 
   one = Hardware { comparators: 1 }
-  expect Plan(firmware(), [], one, [cap]).registers
+  expect Plan.with_insertions(firmware(), [], [cap], one).registers
     == [:divert(Diversion { address: 6, size: 13, spare_at: 0 })]
   expect run_capped(one)
     == Report { ..run_capped(three), cycles: 50, added_cycles: 19, spare_words_used: 13 }
@@ -84,21 +84,24 @@ test "added words are planned like any others, and a diversion may cross the old
 
 test "corrections apply first, and then insertions in order of address" {
   echo = Insertion { address: 1, words: Op.output.encode(1) }
-  words = firmware().corrected([triple], [cap, echo]).words
-  expect words.size == 24 and words == firmware().corrected([triple], [echo, cap]).words
+  words = firmware().corrected_with_insertions([triple], [cap, echo]).words
+  expect words.size == 24
+    and words == firmware().corrected_with_insertions([triple], [echo, cap]).words
   expect words[9..14] == Op.output.encode(1) + Op.set.encode(2, n: 3) + jump(3)
   expect words[14..18] == Op.set.encode(3, n: 100) + Op.if_less.encode(1, 3, n: 19)
 
-  report = patchrom.run(valve(), [triple], [10, 60], 99, insertions: [cap, echo])
+  report = patchrom.run_with_insertions(valve(), [triple], [cap, echo], [10, 60], 99)
   expect report.outputs == [10, 30, 60, 100]
 }
 
 test "a correction decides which instructions are moved, and a third word keeps its correction" {
   nops = Correction { address: 7, words: Op.nop.encode() + Op.halt.encode() }
-  expect firmware().corrected([nops], [nop_at(6)]).words[8..]
+  expect firmware().corrected_with_insertions([nops], [nop_at(6)]).words[8..]
     == Op.halt.encode() + Op.nop.encode() + Op.output.encode(1) + Op.nop.encode() + jump(8)
 
-  expect firmware().corrected([Correction { address: 8, words: [3] }], [cap]).words[8] == 3
+  expect firmware()
+      .corrected_with_insertions([Correction { address: 8, words: [3] }], [cap]).words[8]
+    == 3
 }
 
 test "a moved here and a moved call see their original addresses" {
@@ -112,12 +115,12 @@ test "a moved here and a moved call see their original addresses" {
     Op.jump_to.encode(15),
   ])
 
-  expect Firmware(image).corrected([], [nop_at(1)]).words[8..]
+  expect Firmware(image).corrected_with_insertions([], [nop_at(1)]).words[8..]
     == Op.nop.encode() + Op.set.encode(1, n: 1) + Op.set.encode(15, n: 4) + jump(7) + jump(4)
 
   for report in [
     patchrom.run(image, [], [], 99),
-    patchrom.run(image, [], [], 99, insertions: [nop_at(1)]),
+    patchrom.run_with_insertions(image, [], [nop_at(1)], [], 99),
   ] {
     expect report.outputs == [1, 4] and report.stop == :halted
   }
@@ -142,10 +145,13 @@ test "a bad insertion is refused before the hardware is looked at" {
 
   hardware = Hardware { comparators: each(0, 8) }
   for (image, insertions, wanted) in cases {
-    expect Firmware(image).corrected([], insertions) fails BadInsertion(bad) and bad == wanted
-    expect Plan(Firmware(image), [], hardware, insertions) fails BadInsertion(bad) and bad == wanted
-    expect patchrom.run(image, [], [], 9, hardware, insertions) fails BadInsertion(bad)
+    expect Firmware(image).corrected_with_insertions([], insertions) fails BadInsertion(bad)
       and bad == wanted
+    expect Plan.with_insertions(Firmware(image), [], insertions, hardware) fails BadInsertion(bad)
+      and bad == wanted
+    expect patchrom.run_with_insertions(image, [], insertions, [], 9, hardware) fails BadInsertion(
+      bad
+    ) and bad == wanted
   }
 }
 
@@ -153,27 +159,24 @@ test "a correction still can't pass the original end, and is refused before a ba
   stray = Correction { address: 9, words: [0] }
   cases: List<List<Insertion>> = [[], [cap], [nop_at(9)]]
   for insertions in cases {
-    expect Plan(
-      firmware(),
-      [stray],
-      Hardware { comparators: each(0, 8) },
-      insertions,
-    ) fails BadCorrection.outside_image(0)
+    expect Plan.with_insertions(firmware(), [stray], insertions, Hardware {
+      comparators: each(0, 8),
+    }) fails BadCorrection.outside_image(0)
   }
 }
 
 fn nops(count: Size) -> Firmware { Firmware(assemble([List.filled(count, u16(0x0100))])) }
 
 test "the image may grow to fill the ROM, and no further" {
-  expect nops(65_531).corrected([], [nop_at(0)]).words.size == 65_536
-  plan = Plan(nops(65_531), [], insertions: [nop_at(0)])
+  expect nops(65_531).corrected_with_insertions([], [nop_at(0)]).words.size == 65_536
+  plan = Plan.with_insertions(nops(65_531), [], [nop_at(0)])
   expect plan.spare.is_empty()
 
   var machine = Machine(nops(65_531))
   machine.install(plan)
   expect machine.run(5).stop == :paused and machine.pc() == 2
 
-  expect Plan(nops(65_532), [], insertions: [nop_at(0)]) fails BadInsertion {
+  expect Plan.with_insertions(nops(65_532), [], [nop_at(0)]) fails BadInsertion {
     position: 0,
     flaw: :image_too_large,
   }
@@ -181,21 +184,21 @@ test "the image may grow to fill the ROM, and no further" {
 
 test "an added word takes hardware even if it's 0" {
   halts = Insertion { address: 0, words: [0, 0, 0] }
-  expect Plan(nops(2), [], Hardware { longest_diversion: 1 }, [
-    halts,
-  ]) fails DoesNotFit.needs_comparators(9)
+  expect Plan.with_insertions(nops(2), [], [halts], Hardware {
+    longest_diversion: 1,
+  }) fails DoesNotFit.needs_comparators(9)
 }
 
 test "a plan with insertions belongs to the original firmware" {
-  plan = Plan(firmware(), [], insertions: [cap])
+  plan = Plan.with_insertions(firmware(), [], [cap])
   expect plan.firmware == firmware() and plan.insertions == [cap] and plan.image_size == 19
 
-  var remade = Machine(firmware().corrected([], [cap]))
+  var remade = Machine(firmware().corrected_with_insertions([], [cap]))
   expect remade.install(plan) fails :other_firmware
 }
 
 fn plan_of(corrections: [Correction], insertions: [Insertion]) -> Plan {
-  Plan(firmware(), corrections, insertions: insertions)
+  Plan.with_insertions(firmware(), corrections, insertions)
 }
 
 // Returns a machine with this plan that's this many instructions into a reading of 60.
