@@ -43,12 +43,85 @@ Build it with `stet build demo/main.stet -o tmp/demo`, and run `tmp/demo`.
 |-|-|-|
 | `Firmware(image)` | Reads an image's bytes | `BadImage` |
 | `Plan(firmware, corrections, hardware)` | Chooses the `registers` and the `spare` words, using the least spare memory | `BadCorrection`, or `DoesNotFit`, which says what's needed |
+| `Plan.with_insertions(firmware, corrections, insertions, hardware)` | Does so with insertions too | Those, or `BadInsertion` |
+| `firmware.corrected(corrections)` | Makes the corrected image, whose `words` you can read | `BadCorrection` |
+| `firmware.corrected_with_insertions(corrections, insertions)` | Makes the longer image | That, or `BadInsertion` |
 | `Plan.empty(firmware)` | Makes the plan that removes all patches | |
 | `machine.install(plan)` | Replaces the whole patch set, before the next instruction | `Refusal` |
 | `machine.install(plan, force: true)` | Does so even partway through a correction | `Refusal`, for other firmware or too little hardware |
 | `machine.feed(words)` | Queues inputs | |
 | `machine.run(max_instructions)` | Carries on, and reports this run's outputs, cycles and added cycles, the spare memory in use and why it stopped | |
 | `machine.pc()`, `register(n)`, `ram(address)` | Show the machine's state | |
+
+## Inserting code
+A correction can only overwrite. An *insertion* has words to run just before the instruction at an
+address, so it needs no room in the firmware. Each call that takes corrections has a twin that takes
+insertions too, in any order.
+
+```stet
+import station/patchrom { Firmware, Insertion, Op, Plan, assemble }
+
+fn main() {
+  // This sends twice each reading, however large.
+  image = assemble([
+    Op.input.encode(1),           // 0
+    Op.set.encode(2, n: 2),       // 1
+    Op.multiply.encode(1, 2),     // 3
+    Op.add_n.encode(1, 1, n: 0),  // 4
+    Op.output.encode(1),          // 6
+    Op.jump.encode(n: 0),         // 7
+  ])
+
+  // Cap it at 100. The word at index 3 is local, so its 5 counts from the start of these five words,
+  // and leads on to the firmware's `output`.
+  cap = Insertion {
+    address: 6,
+    words: Op.set.encode(3, n: 100) + Op.if_less.encode(1, 3, n: 5) + Op.move.encode(1, 3),
+    local: [3],
+  }
+
+  report = patchrom.run_with_insertions(image, [], [cap], [10, 60], 1000)
+  Console.print("{report.outputs} {report.spare_words_used}")  // [20, 100] 5
+
+  // Or read the longer image, or make a plan to install in a machine with the original firmware.
+  firmware = Firmware(image)
+  Console.print("{firmware.corrected_with_insertions([], [cap]).words.size}")  // 19
+  Console.print("{Plan.with_insertions(firmware, [], [cap]).detours[0].added_at}")  // 9
+}
+```
+
+Corrections apply first, and can't pass the original end. Then, for each insertion in order of address:
+- The fewest whole instructions there that fill two words are *moved*. Their first two words become a
+  `jump` to the *added code*, and a third stays as it was.
+- The added code goes at the image's end. It has your words, the moved instructions, and a `jump` to
+  the address after where those were. A plan's `detours` say where each insertion went.
+- A moved `here` becomes a `set` of its old address, and a moved `call` becomes a `set` of its old
+  return address and a `jump`. Others are copied unchanged.
+
+Every added word counts as changed, even 0, and takes a comparator or spare memory like any other.
+
+Bad corrections are reported first, then bad insertions, and then too little hardware. A `BadInsertion`
+refuses the whole set. It has the insertion's `position` in your list, and one of these as its `flaw`:
+
+| Flaw | Why |
+|-|-|
+| `:illegal_instruction` | A moved instruction is illegal |
+| `:past_end` | A moved instruction isn't wholly inside the original image's length |
+| `:nothing_follows` | The first is `halt` or `jump_to`, so what follows may not be code |
+| `:jump_to_second` | Two are moved, and some two adjacent words of the finished image, even in a table, read as a `jump`, `call` or branch to the second |
+| `:overlap` | Two insertions would move the same word |
+| `:stray_mark` | An index in `local` isn't that of one of your words |
+| `:local_too_far` | A local word exceeds the number of your words |
+| `:image_too_large` | The image would exceed 65,536 words |
+
+**Insertions have limits,** and past them even a `nop` may change what the firmware does.
+- The package can't see an address that's in the middle of an instruction, whether you insert there or
+  the firmware jumps there.
+- It can't see a computed jump (`jump_to`) to the second moved instruction.
+- Firmware that reads the overwritten words as data sees the `jump`.
+- A fetch past the old end may find added code instead of faulting.
+
+Your own words share the firmware's registers and RAM, so save any that it still needs.
 
 ## Patching a running machine
 A machine carries on from the same address after an install. So the install is refused with
@@ -57,6 +130,12 @@ word of that correction differently afterward. That goes for the new plan's corr
 installed plan's, however the machine stopped. Each correction counts by itself, over all the words
 that you gave, even those that it leaves as they were. To guard a whole routine, give it as one
 correction.
+
+An insertion counts as a correction of its moved words. Any correction that covers a word which its
+plan moved also takes in that insertion's added code. If pc is anywhere there, even at its first word,
+it's partway through the correction, and a change there changes the correction. A word that appears or
+disappears is changed. Adding, removing or resizing one insertion moves the added code of those at
+higher addresses, so that changes them too.
 
 If it's refused, run on and try again:
 
@@ -86,7 +165,8 @@ address makes sense in the new code.
 **The check has limits,** and past them the machine may do what neither image would.
 - It doesn't see a return address. While a corrected routine is calling another, pc is outside the
   correction, and the install goes ahead. `install_soon` would stop at just such a call, so run that
-  kind of firmware to a point that you know is safe, such as its wait for input.
+  kind of firmware to a point that you know is safe, such as its wait for input. The same goes for
+  a `call` among your inserted words, whose return address is in added code.
 - It doesn't see a routine that you gave as separate corrections, even if they touch, overlap or share
   a diversion. Between two of them, the install goes ahead.
 
@@ -102,23 +182,34 @@ address makes sense in the new code.
 The claims about running compare the chip with core/model.stet, a short model of a processor that has
 no patches. `stet prove --list-claims` lists them all.
 
+**Insertions**
+- The longer image is just as "Inserting code" describes it, word for word, and a plan's `detours` say
+  where each insertion went.
+- Insertions are refused exactly when one of them has a flaw in that table, and the one that's named
+  has the flaw that's named. For `:image_too_large`, that's only that the whole set is too long.
+- From an insertion's address, one instruction leads to your words, and changes nothing else.
+- From the end of your words, the added code does just what the moved instructions did where they were.
+  It has the same outputs, registers, RAM, inputs and reason for stopping, and otherwise goes on to the
+  same address. That's unless one of them reads an overwritten or added word as data.
+
 **Plans**
 - With a plan, every address holds just what it would in the corrected image: each correction's
-  words, and the original word everywhere else. Its registers are in order of address, and no two
-  match the same one.
+  words, any insertions' jumps and added code, and the original word everywhere else. Its registers are
+  in order of address, and no two match the same one.
 - A plan stays within the comparators, spare memory and diversion length that it was made for, and a
   machine never holds a plan that exceeds its own.
-- Corrections are refused only if one goes past the image's end, if two disagree, or if no choice of
-  substitutions and diversions fits the hardware. No other choice that fits takes less spare memory.
-  That's among choices in which each diversion has its own spare words, and doesn't wrap round to
-  address 0.
+- Corrections are refused only if one goes past the image's end, if two disagree, if an insertion is
+  bad, or if no choice of substitutions and diversions fits the hardware. No other choice that fits takes
+  less spare memory. That's among choices in which each diversion has its own spare words, and doesn't
+  wrap round to address 0.
 - `DoesNotFit` asks for more than the hardware has, and for the least that would do, among the same
   choices: the fewest comparators given unlimited spare memory, or the least spare memory given the
   comparators that there are.
 
 **Machines**
 - An install succeeds exactly when the plan was made for the same firmware, fits, and either is forced
-  or changes no correction, of its own or of the installed plan, that the machine is partway through.
+  or changes no correction or insertion, of its own or of the installed plan, that the machine is
+  partway through. So unless it's forced, it never changes or removes added code that pc is in.
   A refusal gives the first of those that fails. After a success the machine runs that plan alone, and
   otherwise nothing changes. Neither way touches the program counter, registers, RAM or queued inputs,
   and no other method changes the plan.
@@ -134,24 +225,28 @@ no patches. `stet prove --list-claims` lists them all.
 
 **The whole package**
 - `patchrom.run` reports what the model would do with the corrected image and those inputs, with the
-  plan's added cycles and spare memory. It fails only if `Firmware` or `Plan` would.
+  plan's added cycles and spare memory. It fails only if `Firmware` or `Plan` would. The same goes for
+  `run_with_insertions` and `Plan.with_insertions`.
 - The chip reads back the instruction, registers and `n` that `Op.encode` was given, and the words
   that `assemble` was given, if they fit in ROM.
 - An encoded instruction has 0 for each register that it doesn't use. That's because `Op.encode` checks
   its arguments on every call.
 - The reason in a `BadImage`, `BadCorrection` or `Refusal` is true, and so is the size, correction or
   address that it names.
-- No image, corrections or inputs cause a panic, and planning and running always end. That assumes
+- No image, corrections, insertions or inputs cause a panic, and planning and running always end. That assumes
   that memory doesn't run out.
 
 ## What's only tested
 - That the model and the table of opcodes are the instruction set that core/isa.stet describes. The
   chip is compared with a second plain processor, which has its own opcodes and checks each fetch
   against each register, on random firmware that's paused and patched as it runs.
+- That inserting only `nop`s changes nothing over a whole run. The proofs cover the way into added code
+  and the way out, and random firmware is run with and without insertions, side by side.
+- Which insertion is named, when several are at fault or the image is too long.
 - That `Op.encode` accepts every register that an instruction does use, and panics for the others.
 - The words of each refusal's message, and of a patch register's.
-- That `Machine`, `Plan` and `patchrom.run` use the default `Hardware` when they're given none, and
-  that an install isn't forced unless you ask.
+- That `Machine`, `Plan`, `patchrom.run` and their twins use the default `Hardware` when they're given
+  none, and that an install isn't forced unless you ask.
 
 ## What's checked at run time
 A caller's own mistakes panic, such as a `Hardware` field that's out of range, or `Op.jump.encode(8)`

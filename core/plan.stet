@@ -152,8 +152,7 @@ pub fn Plan.with_insertions(
 
   image = insert(firmware.corrected(corrections).words, insertions)
   spans = grouping.group(differences(firmware.words, image.words), hardware)
-  plan = lay_out(firmware, corrections, insertions, spans, image)
-  plan
+  lay_out(firmware, corrections, insertions, spans, image)
 }
 
 // The plan that patches nothing. Installing it takes a chip back to its original firmware.

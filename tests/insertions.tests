@@ -197,6 +197,28 @@ test "a plan with insertions belongs to the original firmware" {
   expect remade.install(plan) fails :other_firmware
 }
 
+test "over a thousand insertions fill the largest hardware and the ROM, and each one runs" {
+  rom = nops(65_536 - 1024 * 6)
+  words = Op.add_n.encode(1, 1, n: 1)
+  insertions = List.filled_by(1024, i => Insertion { address: u16(2046 - 2 * i), words })
+  hardware = Hardware { comparators: 32, spare_words: 8192, longest_diversion: 256 }
+  plan = Plan.with_insertions(rom, [], insertions, hardware)
+  expect plan.image_size == 65_536 and plan.spare.size == 8192
+
+  var machine = Machine(rom, hardware)
+  machine.install(plan)
+  expect machine.run(5 * 1024).added_cycles == 8192
+  expect machine.register(1) == 1024 and machine.pc() == 2048
+}
+
+test "a fetch past the old end finds added code, and a read of a moved word finds the jump" {
+  image = assemble([Op.read_rom.encode(1, n: 0), Op.output.encode(1)])
+  expect patchrom.run(image, [], [], 99).stop == :fault(:outside_rom(3))
+
+  report = patchrom.run_with_insertions(image, [], [nop_at(0)], [], 9)
+  expect report.outputs == [0x1500, 0x1500] and report.stop == :paused
+}
+
 fn plan_of(corrections: [Correction], insertions: [Insertion]) -> Plan {
   Plan.with_insertions(firmware(), corrections, insertions)
 }
@@ -274,4 +296,15 @@ test "a correction doesn't take in the added code of the other plan" {
   var machine = partway(plan_of([from_third_word], []), 4)
   expect machine.install(plan_of([from_third_word], [nop_at(3)])) fails :inside_correction(6)
   machine.install(plan_of([], [nop_at(3)]))
+}
+
+test "a return address in added code isn't seen" {
+  rom = Firmware(assemble([Op.nop.encode(), Op.halt.encode(), Op.jump_to.encode(15)]))
+  var machine = Machine(rom)
+  machine.install(
+    Plan.with_insertions(rom, [], [Insertion { address: 0, words: Op.call.encode(15, n: 2) }])
+  )
+  _ = machine.run(2)
+  machine.install(Plan.empty(rom))
+  expect machine.run(9).stop == :fault(:outside_rom(5))
 }
