@@ -1,13 +1,14 @@
 # Notes
 
 ## Open questions
-1. Does a correction take in the added code of the *other* plan's insertions, in the install check? I
-   took it that each plan's corrections take in only that plan's added code, since that's where their
-   words were moved to. The other reading would also refuse a few installs in which the correction's own
-   words stay the same. Under both, added code that the machine is in never changes.
-2. In a finished image of just 65,536 words, are the last word and word 0 "adjacent" when looking for
-   a jump to a second moved instruction? I took it that they aren't. The last word is always the operand
-   of an added `jump`, so only a jump into the middle of that instruction could run it.
+1. Does the install check apply to an addition? The ticket doesn't say. I took it that an addition is an
+   install, so rule 7 holds for it, and it can be forced in the same way.
+2. Is an earlier correction still guarded as a whole once some of its words are overruled? I took it that
+   it is, so it stays in the plan at its full length, with the new words written into it. Cutting those
+   words out would let a later patch land halfway through a routine that was given as one correction.
+3. If a new insertion overlaps an installed one, which is named? I kept today's rule, which names the
+   later by address, and then by position. So it's the installed one, unless the new one's address is
+   higher, as it is in the ticket's case.
 
 ## Rules that must always hold
 1. Patched firmware computes just what the corrected image would, and sees the same addresses. Only
@@ -26,10 +27,13 @@
 9. Inserted code runs whenever its address is reached, and moved code sees its original addresses.
    Within the limits that README.md gives, inserting only `nop`s changes nothing that the firmware sends
    or leaves in registers or RAM.
+10. An addition loses no earlier fix, except for the words that it overrules.
+11. A refused addition changes nothing.
 
 ## Other rules
 - Corrections may come in any order, and may overlap where they agree. If two disagree, or one goes
-  past the image's end, all of them are refused.
+  past the image's end, all of them are refused. Only an addition's may disagree with installed ones, and
+  then the new word wins.
 - A correction only overwrites words of the original image, and never added code. A longer fix takes
   an insertion.
 - An insertion may have no words. Its instructions are moved all the same.
@@ -37,15 +41,22 @@
 - Two insertions at one address would move the same word, so they're refused even if they're equal.
 - If several insertions are at fault, the refusal names the first by address, and of two that overlap,
   the later. A jump to a second moved instruction is reported only if nothing else is wrong.
+- In a finished image of just 65,536 words, the last word and word 0 aren't adjacent when looking for a
+  jump to a second moved instruction.
 - The planner saves spare memory rather than time. To save one spare word, it will divert a busy loop.
 - Diversions don't share spare words, so the same fix in two places takes twice the memory.
 - A diversion doesn't wrap round from 0xffff to 0, so a change at each end of a full ROM takes two
   comparators.
 - A word that's "corrected" to what it already was needs no comparator.
 - Inputs wait in order until they're read, and there's no limit on how many.
-- Patch sets don't add up. To keep earlier corrections and insertions, include them in the new plan.
-- A plan keeps its corrections and insertions as they were given. So two plans with the same registers
-  and spare words may guard different addresses, and are equal only if those lists are too.
+- An install replaces the whole patch set. An addition keeps it, and plans the whole afresh for the
+  machine's own hardware, even if nothing is added.
+- A plan keeps its corrections and insertions as they were given, apart from words that an addition has
+  overruled. So two plans with the same registers and spare words may guard different addresses, and are
+  equal only if those lists are too.
+- An addition drops nothing from a plan's lists, not even a correction that's repeated, wholly overruled
+  or put back to the original.
+- In the install check, a plan's corrections take in only that plan's added code, and not the other plan's.
 - An install that's refused for several reasons reports different firmware first, then too little
   hardware, and then a correction that's under way.
 - A plan that was made for other hardware is accepted if it fits this chip.
