@@ -219,3 +219,11 @@ pub fn Firmware.corrected_with_insertions(
 
   Firmware { words: insert(@corrected(corrections).words, insertions).words }
 }
+
+// Returns the added corrections and then the installed ones, with the added words written into any
+// that they overrule. Those aren't cut or dropped, since an install guards each one as a whole.
+internal fn Firmware.merge(self, added: [Correction], installed: [Correction]) -> List<Correction>
+    fails BadCorrection {
+  words = @corrected(installed).corrected(added).words
+  added + installed.map(one => Correction { ..one, words: words[one.address..one.end()] })
+}

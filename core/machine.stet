@@ -1,8 +1,9 @@
 // A chip with its firmware, which can be run a little at a time, and patched between runs.
 
 import ./cpu { Code, Cpu, Report, is_report_of }
-import ./firmware { Firmware, keeps_whole, reads_the_same }
-import ./grouping { Hardware }
+import ./firmware { BadCorrection, Correction, Firmware, keeps_whole, reads_the_same }
+import ./grouping { DoesNotFit, Hardware }
+import ./insertion { BadInsertion, Insertion }
 import ./isa { RegisterNumber }
 import ./model { State }
 import ./plan { Plan }
@@ -27,8 +28,8 @@ pub type Machine { pub readonly hardware: Hardware, pub readonly plan: Plan, cod
   // What runs is always one whole plan, and never a mixture of two.
   claim @code == Code(@plan) and @code.shows(@plan)
 
-  // Only an install changes the patches, and nothing changes the firmware or the hardware.
-  claim every method except [install] { @plan == old @plan }
+  // Only `install` and `add` change the patches, and nothing changes the firmware or the hardware.
+  claim every method except [install, add] { @plan == old @plan }
   claim every method {
     @plan.firmware == old @plan.firmware and @hardware == old @hardware
   }
@@ -84,6 +85,20 @@ pub fn Machine.install(edit self, take plan: Plan, force: Bool = false) fails Re
 
   @code = code
   @plan = plan
+}
+
+// Adds to the installed patches, and plans the whole afresh for this chip. Where a new correction
+// and an installed one disagree, the new word wins. The new corrections and insertions come first
+// in the plan's lists, and in a refusal's positions. The plan goes in by `install`, with its check.
+pub fn Machine.add(
+  edit self,
+  corrections: [Correction],
+  insertions: [Insertion] = [],
+  force: Bool = false,
+) fails BadCorrection | BadInsertion | DoesNotFit | Refusal {
+  merged = @plan.firmware.merge(corrections, @plan.corrections)
+  plan = Plan.with_insertions(@plan.firmware, merged, insertions + @plan.insertions, @hardware)
+  @install(plan, force)
 }
 
 // Queues words for the program's `input` instructions.

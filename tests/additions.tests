@@ -1,0 +1,148 @@
+// Adds fixes to the patches that a machine already has.
+
+import patchrom {
+  BadCorrection, BadInsertion, Correction, Diversion, DoesNotFit, Firmware, Hardware, Insertion,
+  Machine, Op, PatchRegister, Plan, Report, Substitution, assemble,
+}
+
+// Sends twice each reading.
+fn valve() -> Firmware {
+  Firmware(assemble([
+    Op.input.encode(1),           // 0
+    Op.set.encode(2, n: 2),       // 1
+    Op.multiply.encode(1, 2),     // 3
+    Op.add_n.encode(1, 1, n: 0),  // 4
+    Op.output.encode(1),          // 6
+    Op.jump.encode(n: 0),         // 7
+  ]))
+}
+
+// Limits what's sent to 100.
+const cap = Insertion {
+  address: 6,
+  words: Op.set.encode(3, n: 100) + Op.if_less.encode(1, 3, n: 5) + Op.move.encode(1, 3),
+  local: [3],
+}
+
+// Sends each reading as it came, too.
+const echo = Insertion { address: 1, words: Op.output.encode(1) }
+
+fn fix(address: u16, words: [u16]) -> Correction { Correction { address, words } }
+
+fn nop_at(address: u16) -> Insertion { Insertion { address, words: Op.nop.encode() } }
+
+fn substitute(address: u16, word: u16) -> PatchRegister {
+  :substitute(Substitution { address, word })
+}
+
+fn patched(
+  corrections: [Correction],
+  insertions: [Insertion] = [],
+  hardware: Hardware = Hardware {},
+) -> Machine {
+  var machine = Machine(valve(), hardware)
+  machine.install(Plan.with_insertions(valve(), corrections, insertions, hardware))
+  machine
+}
+
+fn run_on(edit machine: Machine, inputs: [u16]) -> Report {
+  machine.feed(inputs)
+  report = machine.run(99)
+  expect report.stop == :needs_input
+  report
+}
+
+test "additions add up, and an install still replaces them all" {
+  var machine = Machine(valve())
+  machine.add([fix(2, [3])])
+  expect run_on(edit machine, [10]).outputs == [30]
+
+  machine.add([fix(5, [7])])
+  expect machine.plan.registers == [substitute(2, 3), substitute(5, 7)]
+  expect run_on(edit machine, [10]).outputs == [37]
+
+  machine.add([])
+  expect run_on(edit machine, [10]).outputs == [37]
+
+  machine.install(Plan.empty(valve()))
+  expect run_on(edit machine, [10]).outputs == [20]
+}
+
+test "a new word overrules an installed one, and the rest of that correction stays" {
+  plus_three = fix(1, Op.set.encode(2, n: 3) + Op.add.encode(1, 2))
+  var machine = patched([plus_three])
+  expect run_on(edit machine, [10]).outputs == [13]
+
+  machine.add([fix(2, [5])])
+  expect run_on(edit machine, [10]).outputs == [15]
+
+  machine.add([fix(2, [2])])
+  expect run_on(edit machine, [10]).outputs == [12]
+  expect machine.plan.registers == [substitute(3, Op.add.encode(1, 2)[0])]
+
+  expect Plan(valve(), [plus_three, fix(2, [5])]) fails BadCorrection.conflict(2)
+}
+
+test "an addition regroups earlier fixes, if there's the spare memory" {
+  var machine = patched([fix(2, [3])], hardware: Hardware { comparators: 1 })
+  machine.add([fix(5, [7])])
+  expect machine.plan.registers == [:divert(Diversion { address: 2, size: 4, spare_at: 0 })]
+  report = run_on(edit machine, [10])
+  expect report.outputs == [37] and report.cycles == 13 and report.added_cycles == 4
+
+  var small = patched([fix(2, [3])], hardware: Hardware { comparators: 1, spare_words: 3 })
+  expect small.add([fix(5, [7])]) fails DoesNotFit.needs_spare_words(4)
+  expect run_on(edit small, [10]).outputs == [30]
+}
+
+test "an installed insertion stays, and the plan can go into another chip" {
+  var machine = patched([], [cap])
+  machine.add([fix(2, [3])])
+  expect run_on(edit machine, [10, 60]).outputs == [30, 100]
+
+  machine.add([], [echo])
+  expect machine.plan.image_size == 24
+  expect run_on(edit machine, [10, 60]).outputs == [10, 30, 60, 100]
+
+  var second = Machine(valve())
+  second.install(machine.plan)
+  expect run_on(edit second, [10, 60]).outputs == [10, 30, 60, 100]
+}
+
+test "a new correction of a moved word changes the moved instruction" {
+  var machine = patched([], [cap])
+  machine.add([fix(6, Op.output.encode(2))])
+  words = valve().corrected_with_insertions(machine.plan.corrections, machine.plan.insertions).words
+  expect words[6..8] == Op.jump.encode(n: 9) and words[14..15] == Op.output.encode(2)
+  expect run_on(edit machine, [10]).outputs == [2]
+}
+
+test "a refused addition says why, counting the new ones first, and changes nothing" {
+  var machine = patched([], [cap])
+  before = copy machine
+  expect machine.add([fix(2, [3]), fix(2, [4])]) fails BadCorrection.conflict(2)
+  expect machine == before
+  expect machine.add([fix(9, [0])]) fails BadCorrection.outside_image(0)
+  expect machine == before
+  expect machine.add([], [nop_at(7)]) fails BadInsertion { position: 0, flaw: :overlap }
+  expect machine == before
+  halt = fix(6, Op.halt.encode())
+  expect machine.add([halt], [nop_at(1)]) fails BadInsertion { position: 1, flaw: :nothing_follows }
+  expect machine == before
+  expect run_on(edit machine, [60]).outputs == [100]
+}
+
+test "an overlap names the installed insertion, unless the new one's address is higher" {
+  var machine = patched([], [nop_at(4)])
+  expect machine.add([], [nop_at(each(3, 4))]) fails BadInsertion { position: 1, flaw: :overlap }
+}
+
+test "a plan that was made for other hardware is planned afresh for this chip" {
+  fixes = [fix(2, [3]), fix(5, [7])]
+  var machine = Machine(valve())
+  machine.install(Plan(valve(), fixes, Hardware { comparators: 1 }))
+  expect machine.plan.spare.size == 4
+
+  machine.add([])
+  expect machine.plan == Plan(valve(), fixes) and machine.plan.spare.is_empty()
+}
