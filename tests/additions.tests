@@ -146,3 +146,64 @@ test "a plan that was made for other hardware is planned afresh for this chip" {
   machine.add([])
   expect machine.plan == Plan(valve(), fixes) and machine.plan.spare.is_empty()
 }
+
+// It has addresses 1 to 5, and sends 37 for a reading of 10.
+const routine = Correction {
+  address: 1,
+  words: Op.set.encode(2, n: 3) + Op.multiply.encode(1, 2) + Op.add_n.encode(1, 1, n: 7),
+}
+
+fn start_reading(edit machine: Machine, instructions: Size) {
+  machine.feed([10])
+  _ = machine.run(instructions)
+}
+
+test "the program keeps its place, registers, RAM and queued inputs" {
+  save = Insertion { address: 1, words: Op.store.encode(1, 0) }
+  var machine = patched([], [save])
+  start_reading(edit machine, 6)
+  machine.feed([20])
+  machine.add([fix(5, [7])])
+  expect machine.pc() == 4 and machine.register(1) == 20 and machine.ram(0) == 10
+  expect machine.run(99).outputs == [27, 47]
+}
+
+test "a routine that's under way isn't overruled unless that's forced, but can be added beside" {
+  var machine = patched([routine])
+  start_reading(edit machine, 3)
+  machine.add([], [cap])
+  before = copy machine
+  expect machine.add([fix(5, [9])]) fails :inside_correction(4)
+  expect machine == before
+
+  machine.add([fix(5, [9])], force: true)
+  expect machine.run(99).outputs == [39]
+}
+
+test "a routine is still guarded as a whole after a word in its middle is overruled" {
+  var machine = patched([routine])
+  machine.add([fix(3, Op.add.encode(1, 2))])
+  start_reading(edit machine, 3)
+  expect machine.add([fix(2, [4])]) fails :inside_correction(4)
+  expect machine.install(Plan.empty(valve())) fails :inside_correction(4)
+}
+
+test "an addition doesn't move or change added code that the machine is in" {
+  var machine = patched([], [cap])
+  start_reading(edit machine, 5)
+  expect machine.add([], [echo]) fails :inside_correction(9)
+  expect machine.add([fix(6, Op.output.encode(2))]) fails :inside_correction(9)
+  machine.add([fix(2, [3])])
+  expect run_on(edit machine, [10]).outputs == [20, 30]
+}
+
+test "corrections, insertions and hardware are reported first, in that order, and can't be forced" {
+  var machine = patched([routine], hardware: Hardware { comparators: 1, spare_words: 4 })
+  start_reading(edit machine, 3)
+  good = fix(5, [9])
+  force = each(false, true)
+  expect machine.add([good, fix(9, [0])], [cap, cap], force) fails BadCorrection.outside_image(1)
+  expect machine.add([good], [cap, cap], force) fails BadInsertion { position: 1, flaw: :overlap }
+  expect machine.add([good], [cap], force) fails DoesNotFit.needs_spare_words(17)
+  expect machine.add([good]) fails :inside_correction(4)
+}
