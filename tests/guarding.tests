@@ -1,7 +1,10 @@
-// Compares random installs with a plain reading of the rule, which goes by whole images and calls
-// none of the package's functions.
+// Compares random installs and additions with a plain reading of the rules, which goes by whole
+// images and calls none of the package's functions.
 
-import patchrom { Correction, Firmware, Hardware, Insertion, Machine, Plan, Refusal, assemble }
+import patchrom {
+  BadCorrection, BadInsertion, Correction, DoesNotFit, Firmware, Hardware, Insertion, Machine, Plan,
+  Refusal, assemble,
+}
 import random { Rng }
 import ./plain_image { Placed, plain_image }
 
@@ -139,4 +142,111 @@ test "those random installs find the machine in added code, both kept and torn" 
   var tally = Tally {}
   for seed in 0..300 { install_at_random(seed, edit tally, inserts: true) }
   expect tally.kept_added_code > 100 and tally.torn_added_code > 500 and tally.installed > 500
+}
+
+fn words_given(corrections: [Correction], address: Int) -> Set<u16> {
+  Set.of(corrections.filter_map(one => one.words.get(address - one.address)))
+}
+
+// Returns the patches with these added, and with the image as it is before any insertions.
+fn Patched.plus(self, corrections: [Correction], insertions: [Insertion]) -> Patched {
+  var next = Patched {
+    corrections: corrections + @corrections,
+    insertions: insertions + @insertions,
+  }
+
+  for edit one in next.corrections {
+    for i in 0..one.words.size {
+      for word in words_given(corrections, one.address + i) { one.words[i] = word }
+      next.words[one.address + i] = one.words[i]
+    }
+  }
+
+  next
+}
+
+fn words_fetched(plan: Plan) -> List<u16> {
+  var words = rom + List.filled(plan.image_size - rom.size, u16(0xffff))
+  for register in plan.registers {
+    match register {
+      :substitute(one) => words[one.address] = one.word
+      :divert(range) => {
+        for i in 0..range.size { words[range.address + i] = plan.spare[range.spare_at + i] }
+      }
+    }
+  }
+
+  words
+}
+
+type Outcome = added | overruled | forced | conflict | bad_insertion | too_large | torn
+
+fn add_at_random(seed: Int) -> List<Outcome> {
+  var rng = random.new(seed), outcomes = List<Outcome>()
+  hardware = Hardware { comparators: 1, spare_words: 24, longest_diversion: 256 }
+  var machine = Machine(Firmware(assemble([rom])), hardware), installed = Patched {}
+  for _ in 0..15 {
+    _ = machine.run(rng.below(4))
+    var corrections = random_patch(edit rng).corrections
+    if rng.below(4) == 0 { corrections += random_patch(edit rng).corrections }
+    var insertions = List<Insertion>()
+    if rng.below(3) == 0 {
+      insertions.push(Insertion { address: u16(rng.below(size + 1)), words: [nop] })
+    }
+
+    force = rng.below(4) == 0
+    pc = machine.pc()
+    earlier = copy machine.plan
+    corrected = installed.plus(corrections, insertions)
+    image = plain_image(corrected.words, corrected.insertions)
+    next = Patched { ..corrected, words: image.words, places: image.places }
+
+    // The one comparator has to reach from the first changed word to the last.
+    addresses = List.filled_by(next.words.size, at => at)
+    changed = addresses.filter(at => rom.get(at) != next.words[at])
+    reach = if changed.is_empty() { 0 } else { changed[changed.size - 1] - changed[0] + 1 }
+
+    outcome: Outcome = if addresses.any(at => words_given(corrections, at).size > 1) {
+      expect machine.add(corrections, insertions, force) fails BadCorrection.conflict(at)
+        and words_given(corrections, at).size > 1
+      :conflict
+    } else if not image.faults.is_empty() {
+      expect machine.add(corrections, insertions, force) fails BadInsertion(bad)
+        and bad == image.faults[0]
+      :bad_insertion
+    } else if reach > hardware.spare_words {
+      expect machine.add(corrections, insertions, force) fails DoesNotFit.needs_spare_words(count)
+        and count == reach
+      :too_large
+    } else if would_tear(installed, next, pc) and not force {
+      expect machine.add(corrections, insertions) fails :inside_correction(at) and at == pc
+      :torn
+    } else {
+      machine.add(corrections, insertions, force)
+      is_torn = would_tear(installed, next, pc)
+      overrules = next.corrections[corrections.size..] != installed.corrections
+      installed = next
+      if is_torn { :forced } else if overrules { :overruled } else { :added }
+    }
+
+    expect outcome is :added | :overruled | :forced or machine.plan == earlier
+    expect machine.plan.corrections == installed.corrections
+    expect machine.plan.insertions == installed.insertions
+    expect words_fetched(machine.plan) == installed.words and machine.pc() == pc
+    outcomes.push(outcome)
+  }
+
+  outcomes
+}
+
+test "additions keep every word that they don't overrule, and are refused just when they should be" (
+  seed: u32,
+) {
+  _ = add_at_random(seed)
+}
+
+test "those random additions reach every outcome" {
+  var outcomes = List<Outcome>()
+  for seed in 0..200 { outcomes += add_at_random(seed) }
+  for outcome in Outcome.all { expect outcomes.count(one => one == outcome) > 100 }
 }
