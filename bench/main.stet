@@ -41,4 +41,6 @@ fn main() {
   Console.print(
     "{report.instructions} instructions, {report.added_cycles} added cycles, {report.spare_words_used} spare words"
   )
+
+  timed("add", () => machine.add([Correction { address: 1000, words: [1] }]))
 }
