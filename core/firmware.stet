@@ -224,6 +224,35 @@ pub fn Firmware.corrected_with_insertions(
 // that they overrule. Those aren't cut or dropped, since an install guards each one as a whole.
 internal fn Firmware.merge(self, added: [Correction], installed: [Correction]) -> List<Correction>
     fails BadCorrection {
+  proved require are_valid(installed, @words.size)
+  claim if succeeds {
+    is_merged(added, installed, result) and are_valid(result, @words.size)
+  }
+
+  claim if succeeds { @corrected(result) == @corrected(installed).corrected(added) }
+
+  // Only the added corrections can be at fault.
+  claim succeeds == are_valid(added, @words.size)
+  claim if fails BadCorrection(reason) { @corrected(installed).corrected(added) fails reason }
+
   words = @corrected(installed).corrected(added).words
   added + installed.map(one => Correction { ..one, words: words[one.address..one.end()] })
+}
+
+// Whether `merged` has the added corrections, and then each installed one at its full length, with
+// all of its words that no added one covers.
+pub spec fn is_merged(added: [Correction], installed: [Correction], merged: [Correction]) -> Bool {
+  merged.size == added.size + installed.size
+    and merged[..added.size] == added
+    and every position, earlier in installed {
+      is_kept(earlier, merged[added.size + position], added)
+    }
+}
+
+spec fn is_kept(earlier: Correction, kept: Correction, added: [Correction]) -> Bool {
+  kept.address == earlier.address
+    and kept.words.size == earlier.words.size
+    and every i, word in earlier.words {
+      kept.words[i] == word or any one in added { one.covers(earlier.address + i) }
+    }
 }

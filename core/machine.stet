@@ -1,7 +1,9 @@
 // A chip with its firmware, which can be run a little at a time, and patched between runs.
 
 import ./cpu { Code, Cpu, Report, is_report_of }
-import ./firmware { BadCorrection, Correction, Firmware, keeps_whole, reads_the_same }
+import ./firmware {
+  BadCorrection, Correction, Firmware, are_valid, is_merged, keeps_whole, reads_the_same,
+}
 import ./grouping { DoesNotFit, Hardware }
 import ./insertion { BadInsertion, Insertion }
 import ./isa { RegisterNumber }
@@ -52,9 +54,7 @@ pub fn Machine.install(edit self, take plan: Plan, force: Bool = false) fails Re
   spec is_same_firmware = old plan.firmware == old @plan.firmware
   spec has_room = (old plan).stays_within(old @hardware)
   spec before = rom_of(old self)
-  spec after = (old plan).words_seen()
-  spec is_safe = keeps_whole(old @plan.corrections, old @plan.detours, old @cpu.pc, before, after)
-    and keeps_whole(old plan.corrections, old plan.detours, old @cpu.pc, before, after)
+  spec is_safe = is_safe_to_install(old self, old plan)
 
   claim succeeds == (is_same_firmware and has_room and (is_safe or force))
   claim if fails { identical(self, old self) } else { @plan == old plan }
@@ -96,6 +96,50 @@ pub fn Machine.add(
   insertions: [Insertion] = [],
   force: Bool = false,
 ) fails BadCorrection | BadInsertion | DoesNotFit | Refusal {
+  spec rom = old @plan.firmware
+  spec earlier = rom.corrected(old @plan.corrections)
+  spec all_insertions = insertions + old @plan.insertions
+
+  claim never panics
+  claim terminates
+  claim if fails { identical(self, old self) }
+  claim identical(@cpu, old @cpu)
+
+  // No earlier fix is lost, from the plan's lists or from what the chip reads.
+  claim if succeeds {
+    is_merged(corrections, old @plan.corrections, @plan.corrections)
+      and @plan.insertions == all_insertions
+      and rom_of(self) == earlier.corrected_with_insertions(corrections, all_insertions).words
+  }
+
+  // The plan is just what planning the whole would give, and is refused only as an install would
+  // be.
+  claim if rom.merge(corrections, old @plan.corrections) returns all_corrections
+      and Plan.with_insertions(rom, all_corrections, all_insertions, @hardware) returns whole
+      and (force or is_safe_to_install(old self, whole)) {
+    succeeds and @plan == whole
+  } else {
+    fails
+  }
+
+  // A refusal gives the first reason that's true.
+  claim (fails BadCorrection) == not are_valid(corrections, rom.words.size)
+  claim if fails BadCorrection(reason) { earlier.corrected(corrections) fails reason }
+  claim if fails BadInsertion(reason) {
+    earlier.corrected_with_insertions(corrections, all_insertions) fails BadInsertion(reason)
+  }
+
+  claim if fails DoesNotFit(reason) {
+    all_corrections = rom.merge(corrections, old @plan.corrections)
+    Plan.with_insertions(rom, all_corrections, all_insertions, @hardware) fails DoesNotFit(reason)
+  }
+
+  claim if fails Refusal(reason) {
+    all_corrections = rom.merge(corrections, old @plan.corrections)
+    reason == :inside_correction(@cpu.pc)
+      and Plan.with_insertions(rom, all_corrections, all_insertions, @hardware) succeeds
+  }
+
   merged = @plan.firmware.merge(corrections, @plan.corrections)
   plan = Plan.with_insertions(@plan.firmware, merged, insertions + @plan.insertions, @hardware)
   @install(plan, force)
@@ -144,3 +188,11 @@ pub fn Machine.ram(self, address: u16) -> u16 {
 pub spec fn state_of(machine: Machine) -> State { machine.cpu.state() }
 
 pub spec fn rom_of(machine: Machine) -> [u16] { machine.plan.words_seen() }
+
+// Whether each correction of either plan that the machine is partway through would stay the same.
+spec fn is_safe_to_install(machine: Machine, plan: Plan) -> Bool {
+  before = rom_of(machine)
+  after = plan.words_seen()
+  keeps_whole(machine.plan.corrections, machine.plan.detours, machine.cpu.pc, before, after)
+    and keeps_whole(plan.corrections, plan.detours, machine.cpu.pc, before, after)
+}

@@ -38,7 +38,7 @@ pub type Plan {
   pub readonly spare: List<u16>,
 }
   claim @firmware.words.size <= @image_size <= isa.address_count
-  claim every correction in @corrections { correction.end() <= @firmware.words.size }
+  claim are_valid(@corrections, @firmware.words.size)
   claim every detour in @detours { detour.is_in_bounds(@image_size) }
   claim every register in @registers { register.is_in_bounds(@image_size, @spare.size) }
 
