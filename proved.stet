@@ -97,3 +97,32 @@ pub fn installs_only_between_corrections(
   machine.install(plan) catch _ { return false }
   true
 }
+
+// An addition leaves each word that the chip read before, unless a new correction covers it, or
+// it's an insertion's jump or added code. This goes by the chip, and not by the lists that a plan
+// keeps.
+pub fn addition_keeps_other_words(
+  start: Machine,
+  installed: [Correction],
+  installed_insertions: [Insertion],
+  added: [Correction],
+  added_insertions: [Insertion],
+  planned_for: Hardware,
+  force: Bool,
+  address: u16,
+) -> (Machine, Machine) {
+  proved require address < start.plan.firmware.words.size
+  proved require every one in added { not one.address <= address < one.address + one.words.size }
+  proved require every one in added_insertions + installed_insertions {
+    not one.address <= address < one.address + 2
+  }
+
+  claim if succeeds { rom_of(result.0)[address] == rom_of(result.1)[address] }
+
+  var before = copy start
+  plan = Plan.with_insertions(start.plan.firmware, installed, installed_insertions, planned_for)
+  before.install(plan, force: true)
+  var after = copy before
+  after.add(added, added_insertions, force)
+  (before, after)
+}
