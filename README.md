@@ -49,14 +49,15 @@ Build it with `stet build demo/main.stet -o tmp/demo`, and run `tmp/demo`.
 | `Plan.empty(firmware)` | Makes the plan that removes all patches | |
 | `machine.install(plan)` | Replaces the whole patch set, before the next instruction | `Refusal` |
 | `machine.install(plan, force: true)` | Does so even partway through a correction | `Refusal`, for other firmware or too little hardware |
+| `machine.add(corrections)`, `machine.add(corrections, insertions)` | Adds to the installed patches, before the next instruction. It takes `force` too | `BadCorrection`, `BadInsertion`, `DoesNotFit` or `Refusal` |
 | `machine.feed(words)` | Queues inputs | |
 | `machine.run(max_instructions)` | Carries on, and reports this run's outputs, cycles and added cycles, the spare memory in use and why it stopped | |
 | `machine.pc()`, `register(n)`, `ram(address)` | Show the machine's state | |
 
 ## Inserting code
 A correction can only overwrite. An *insertion* has words to run just before the instruction at an
-address, so it needs no room in the firmware. Each call that takes corrections has a twin that takes
-insertions too, in any order.
+address, so it needs no room in the firmware. `machine.add` takes them, and each other call that takes
+corrections has a twin that does. They may come in any order.
 
 ```stet
 import station/patchrom { Firmware, Insertion, Op, Plan, assemble }
@@ -122,6 +123,50 @@ refuses the whole set. It has the insertion's `position` in your list, and one o
 - A fetch past the old end may find added code instead of faulting.
 
 Your own words share the firmware's registers and RAM, so save any that it still needs.
+
+## Adding a fix
+An install replaces the whole patch set. To keep what a machine already has, give `machine.add` just the
+new corrections and insertions.
+
+```stet
+import station/patchrom { Correction, Firmware, Insertion, Machine, Op, Plan, assemble }
+
+fn main() {
+  // This sends twice each reading.
+  firmware = Firmware(assemble([
+    Op.input.encode(1),           // 0
+    Op.set.encode(2, n: 2),       // 1
+    Op.multiply.encode(1, 2),     // 3
+    Op.add_n.encode(1, 1, n: 0),  // 4
+    Op.output.encode(1),          // 6
+    Op.jump.encode(n: 0),         // 7
+  ]))
+
+  // An earlier fix made it send each reading plus 3.
+  plus_three = Correction { address: 1, words: Op.set.encode(2, n: 3) + Op.add.encode(1, 2) }
+  var machine = Machine(firmware)
+  machine.install(Plan(firmware, [plus_three]))
+
+  // Overrule its 3 with a 5, and send the raw reading first. Its `add` instruction stays.
+  echo = Insertion { address: 1, words: Op.output.encode(1) }
+  machine.add([Correction { address: 2, words: [5] }], [echo])
+  machine.feed([10])
+  Console.print("{machine.run(1000).outputs}")  // [10, 15]
+}
+```
+
+- Where a new correction and an installed one disagree, the new word wins. Every other corrected word
+  stays, and so does every installed insertion. Two new corrections that disagree are refused, and so is
+  a new insertion that would move the same word as an installed one.
+- Corrections still apply first, so a new one that covers a moved word changes the moved instruction.
+- The whole is planned afresh for this machine's hardware, so earlier fixes may be regrouped. A word
+  that's put back to the original needs no comparator.
+- `machine.plan` is then an ordinary plan. Its `corrections` and `insertions` have the new ones first,
+  and then the installed ones, and a refusal's positions count the same way. An installed correction
+  keeps its address and length, with the new words in place of any that were overruled.
+- The plan goes in as any other does, so the check below applies, with its limits. Bad corrections are
+  reported first, then bad insertions, too little hardware, and `:inside_correction`. A refused addition
+  changes nothing.
 
 ## Patching a running machine
 A machine carries on from the same address after an install. So the install is refused with
@@ -212,7 +257,7 @@ no patches. `stet prove --list-claims` lists them all.
   partway through. So unless it's forced, it never changes or removes added code that pc is in.
   A refusal gives the first of those that fails. After a success the machine runs that plan alone, and
   otherwise nothing changes. Neither way touches the program counter, registers, RAM or queued inputs,
-  and no other method changes the plan.
+  and no other method but `add` changes the plan.
 - A run of any length computes just what the model would with the plan's words as its ROM. It has the
   same outputs and reason for stopping, and leaves the same program counter, registers, RAM and unread
   inputs. `feed` adds to the end of the queue, and loses nothing.
@@ -222,6 +267,17 @@ no patches. `stet prove --list-claims` lists them all.
   leave the machine the same.
 - A new machine that's been patched differs from one that's made with the corrected image only in its
   added cycles and spare memory, and not in what it computes.
+
+**Additions**
+- An addition loses no earlier fix, except for the words that it overrules. The chip then reads the
+  firmware with the installed corrections, the new ones over those, and then all of the insertions. The
+  plan's lists are as "Adding a fix" describes them.
+- Its plan is the one that `Plan.with_insertions` makes of those lists for this chip, so all that's proved
+  of plans holds for it.
+- It's refused exactly when the new corrections are bad by themselves, those lists get no plan, or an
+  install of that plan would be refused, and it gives the first of those reasons.
+- A refused addition changes nothing, and none touches the program counter, registers, RAM or queued
+  inputs.
 
 **The whole package**
 - `patchrom.run` reports what the model would do with the corrected image and those inputs, with the
@@ -246,7 +302,7 @@ no patches. `stet prove --list-claims` lists them all.
 - That `Op.encode` accepts every register that an instruction does use, and panics for the others.
 - The words of each refusal's message, and of a patch register's.
 - That `Machine`, `Plan`, `patchrom.run` and their twins use the default `Hardware` when they're given
-  none, and that an install isn't forced unless you ask.
+  none, and that an install or an addition isn't forced unless you ask.
 
 ## What's checked at run time
 A caller's own mistakes panic, such as a `Hardware` field that's out of range, or `Op.jump.encode(8)`
@@ -255,4 +311,4 @@ for `Op.jump.encode(n: 8)`. NOTES.md lists them.
 ## Speed
 bench/main.stet times the largest job, a full ROM with 8,192 changed words in 32 diversions. On one
 x86-64 core it's planned in 2 to 5 ms, is installed in under 1 ms, and runs at 320 to 750 million
-instructions a second, depending on the machine.
+instructions a second, depending on the machine. Adding a fix to it takes about as long as planning it.
