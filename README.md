@@ -168,6 +168,8 @@ fn main() {
   reported first, then bad insertions, too little hardware, and `:inside_correction`. A refused addition
   changes nothing.
 
+An earlier fix can keep all of its words and still stop working. The top of "What's proved" says how.
+
 ## Patching a running machine
 A machine carries on from the same address after an install. So the install is refused with
 `:inside_correction(pc)` if pc is inside a correction, past its first word, and the chip would read any
@@ -210,8 +212,8 @@ address makes sense in the new code.
 **The check has limits,** and past them the machine may do what neither image would.
 - It doesn't see a return address. While a corrected routine is calling another, pc is outside the
   correction, and the install goes ahead. `install_soon` would stop at just such a call, so run that
-  kind of firmware to a point that you know is safe, such as its wait for input. The same goes for
-  a `call` among your inserted words, whose return address is in added code.
+  kind of firmware to a point that you know is safe, such as its main loop's wait for input. The same goes
+  for a `call` among your inserted words, whose return address is in added code.
 - It doesn't see a routine that you gave as separate corrections, even if they touch, overlap or share
   a diversion. Between two of them, the install goes ahead.
 
@@ -227,6 +229,15 @@ address makes sense in the new code.
 The claims about running compare the chip with core/model.stet, a short model of a processor that has
 no patches. `stet prove --list-claims` lists them all.
 
+For an install or an addition, it's proved which words the chip reads afterward. It isn't proved that
+your fixes still do their job, and in these cases one can stop working with no refusal:
+- An insertion at a lower address moves a fix's added code. Its local words follow, but an address in that
+  code goes stale if it's in a register, in RAM or written into another word of yours. That can happen
+  even while the machine waits for input.
+- A new correction shifts the instructions around an installed insertion. The insertion keeps its address,
+  so it may now come before a different instruction, or in the middle of one.
+- The machine is partway through a fix in a way that "Patching a running machine" says the check can't see.
+
 **Insertions**
 - The longer image is just as "Inserting code" describes it, word for word, and a plan's `detours` say
   where each insertion went.
@@ -234,8 +245,8 @@ no patches. `stet prove --list-claims` lists them all.
   has the flaw that's named. For `:image_too_large`, that's only that the whole set is too long.
 - From an insertion's address, one instruction leads to your words, and changes nothing else.
 - From the end of your words, the added code does just what the moved instructions did where they were.
-  It has the same outputs, registers, RAM, inputs and reason for stopping, and otherwise goes on to the
-  same address. That's unless one of them reads an overwritten or added word as data.
+  It has the same outputs, registers, RAM and inputs, and either stops for the same reason or goes on to
+  the same address. That's unless a moved instruction reads an overwritten or added word as data.
 
 **Plans**
 - With a plan, every address holds just what it would in the corrected image: each correction's
@@ -252,12 +263,12 @@ no patches. `stet prove --list-claims` lists them all.
   comparators that there are.
 
 **Machines**
-- An install succeeds exactly when the plan was made for the same firmware, fits, and either is forced
-  or changes no correction or insertion, of its own or of the installed plan, that the machine is
-  partway through. So unless it's forced, it never changes or removes added code that pc is in.
-  A refusal gives the first of those that fails. After a success the machine runs that plan alone, and
-  otherwise nothing changes. Neither way touches the program counter, registers, RAM or queued inputs,
-  and no other method but `add` changes the plan.
+- An install is refused exactly when the plan is for other firmware, doesn't fit, or would change a
+  correction or insertion of either plan that pc is partway through. It gives the first of those reasons,
+  and forcing skips only the last. So unless it's forced, it never changes or removes added code that pc
+  is in.
+- After an install the machine runs that plan alone, and a refused one changes nothing. No install touches
+  the program counter, registers, RAM or queued inputs. Only `install` and `add` change the plan.
 - A run of any length computes just what the model would with the plan's words as its ROM. It has the
   same outputs and reason for stopping, and leaves the same program counter, registers, RAM and unread
   inputs. `feed` adds to the end of the queue, and loses nothing.
@@ -269,14 +280,14 @@ no patches. `stet prove --list-claims` lists them all.
   added cycles and spare memory, and not in what it computes.
 
 **Additions**
-- An addition loses no earlier fix, except for the words that it overrules. The chip then reads the
-  firmware with the installed corrections, the new ones over those, and then all of the insertions. The
-  plan's lists are as "Adding a fix" describes them.
+- An addition keeps every installed insertion, and every corrected word that it doesn't overrule. The chip
+  then reads the firmware with the installed corrections, the new ones over those, and then all of the
+  insertions. The plan's lists are as "Adding a fix" describes them.
 - Its plan is the one that `Plan.with_insertions` makes of those lists for this chip, so all that's proved
   of plans holds for it.
 - It's refused exactly when the new corrections are bad by themselves, those lists get no plan, or an
   install of that plan would be refused, and it gives the first of those reasons.
-- A refused addition changes nothing, and none touches the program counter, registers, RAM or queued
+- A refused addition changes nothing. No addition touches the program counter, registers, RAM or queued
   inputs.
 
 **The whole package**
@@ -296,8 +307,9 @@ no patches. `stet prove --list-claims` lists them all.
 - That the model and the table of opcodes are the instruction set that core/isa.stet describes. The
   chip is compared with a second plain processor, which has its own opcodes and checks each fetch
   against each register, on random firmware that's paused and patched as it runs.
-- That inserting only `nop`s changes nothing over a whole run. The proofs cover the way into added code
-  and the way out, and random firmware is run with and without insertions, side by side.
+- That inserting only `nop`s changes nothing over a whole run of a new machine, within the limits in
+  "Inserting code". The proofs cover the way into added code and the way out, and random firmware is run
+  with and without insertions, side by side.
 - Which insertion is named, when several are at fault or the image is too long.
 - That `Op.encode` accepts every register that an instruction does use, and panics for the others.
 - The words of each refusal's message, and of a patch register's.
