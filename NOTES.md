@@ -1,14 +1,7 @@
 # Notes
 
 ## Open questions
-1. Does the install check apply to an addition? The ticket doesn't say. I took it that an addition is an
-   install, so rule 7 holds for it, and it can be forced in the same way.
-2. Is an earlier correction still guarded as a whole once some of its words are overruled? I took it that
-   it is, so it stays in the plan at its full length, with the new words written into it. Cutting those
-   words out would let a later patch land halfway through a routine that was given as one correction.
-3. If a new insertion overlaps an installed one, which is named? I kept today's rule, which names the
-   later by address, and then by position. So it's the installed one, unless the new one's address is
-   higher, as it is in the ticket's case.
+None.
 
 ## Rules that must always hold
 1. Patched firmware computes just what the corrected image would, and sees the same addresses. Only
@@ -20,9 +13,9 @@
    is wasted on them. That's among plans whose diversions neither share spare words nor wrap round.
 5. A plan never goes into a chip that has different firmware.
 6. The outputs, spare memory and added cycles that I'm told of are exact, however often I pause.
-7. Unless I force it, no install changes a correction or an insertion that the machine is partway
-   through, or changes or removes added code that the machine is in. An install that fits the chip and
-   its firmware is refused for nothing else. Forcing skips no other check.
+7. Unless I force it, no install or addition changes a correction or an insertion that the machine is
+   partway through, or changes or removes added code that the machine is in. An install that fits the
+   chip and its firmware is refused for nothing else. Forcing skips no other check.
 8. An encoded instruction never carries a register that it doesn't use, other than 0.
 9. Inserted code runs whenever its address is reached, and moved code sees its original addresses.
    Within the limits that README.md gives, inserting only `nop`s changes nothing that the firmware sends
@@ -40,7 +33,9 @@
 - Marks may come in any order, and a word that's marked twice gets the address added once.
 - Two insertions at one address would move the same word, so they're refused even if they're equal.
 - If several insertions are at fault, the refusal names the first by address, and of two that overlap,
-  the later. A jump to a second moved instruction is reported only if nothing else is wrong.
+  the later by address and then by position. So if a new insertion overlaps an installed one, the installed
+  one is named, unless the new one's address is higher.
+- A jump to a second moved instruction is reported only if nothing else is wrong.
 - In a finished image of just 65,536 words, the last word and word 0 aren't adjacent when looking for a
   jump to a second moved instruction.
 - The planner saves spare memory rather than time. To save one spare word, it will divert a busy loop.
@@ -55,7 +50,7 @@
   overruled. So two plans with the same registers and spare words may guard different addresses, and are
   equal only if those lists are too.
 - An addition drops nothing from a plan's lists, not even a correction that's repeated, wholly overruled
-  or put back to the original.
+  or put back to the original. So a correction is still guarded as a whole once some of it is overruled.
 - In the install check, a plan's corrections take in only that plan's added code, and not the other plan's.
 - An install that's refused for several reasons reports different firmware first, then too little
   hardware, and then a correction that's under way.

@@ -290,7 +290,6 @@ test "a correction of a moved word changes when the added code does" {
   expect machine.run(99).outputs == [90]
 }
 
-// This is NOTES.md's first open question.
 test "a correction doesn't take in the added code of the other plan" {
   from_third_word = Correction { address: 5, words: firmware().words[5..7] }
   var machine = partway(plan_of([from_third_word], []), 4)
