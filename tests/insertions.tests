@@ -126,6 +126,39 @@ test "a moved here and a moved call see their original addresses" {
   }
 }
 
+// Sends each reading, in a loop that's made with `here`. It's padded with zeros to this size.
+fn here_loop(size: Size) -> List<u8> {
+  assemble([
+    Op.input.encode(1),
+    Op.here.encode(5),
+    Op.output.encode(1),
+    Op.input.encode(1),
+    Op.jump_to.encode(5),
+    List.filled(size - 5, u16(0)),
+  ])
+}
+
+test "an insertion whose second moved instruction is a here is refused, wherever it's given" {
+  image = here_loop(each(5, 3920))
+  rom = Firmware(image)
+  expect rom.corrected_with_insertions([], [nop_at(0)]) fails BadInsertion(bad)
+    and bad.position == 0
+  expect Plan.with_insertions(rom, [], [nop_at(0)]) fails BadInsertion(bad) and bad.position == 0
+  expect patchrom.run_with_insertions(image, [], [nop_at(0)], [10], 99) fails BadInsertion(bad)
+    and bad.position == 0
+
+  var machine = Machine(rom)
+  expect machine.add([], [nop_at(0)], each(false, true)) fails BadInsertion(bad)
+    and bad.position == 0
+  expect machine == Machine(rom)
+}
+
+test "an insertion at a here leaves its loop working" {
+  image = here_loop(each(5, 3920))
+  report = patchrom.run_with_insertions(image, [], [nop_at(1)], [10, 20, 30], 99)
+  expect report.outputs == [10, 20, 30] and report.stop == :needs_input
+}
+
 test "a bad insertion is refused before the hardware is looked at" {
   too_far = Insertion { ..cap, words: cap.words[..3] + [6] + cap.words[4..] }
   halts = assemble([Op.halt.encode(), Op.nop.encode()])
