@@ -14,6 +14,13 @@ fn random_program(edit rng: Rng) -> Program {
   ops[rng.below(30)] = [Op.halt, :divide, :jump_to, :jump_to, :jump_to][rng.below(5)]
   ops.push(:jump)
 
+  // A loop that's made with `here` would seldom come up by chance.
+  if rng.below(4) == 0 {
+    top = rng.below(6)
+    ops[top] = :here
+    ops[top + 1 + rng.below(6)] = :jump_to
+  }
+
   starts = List.filled_by(ops.size, i => u16(ops[..i].sum(op => Int(op.size))))
   table_at = starts[30] + 2
   var words = List<u16>()
@@ -24,7 +31,7 @@ fn random_program(edit rng: Rng) -> Program {
     words.extend(match op {
       :read_rom => op.encode(a, 13, table_at + n % 2)
       :call => op.encode([a, 15][rng.below(2)], n: n)
-      :jump_to => op.encode([a, 15][rng.below(2)])
+      :here | :jump_to => op.encode([a, 15][rng.below(2)])
       else => op.encode(a, b, n)
     })
   }
@@ -32,7 +39,7 @@ fn random_program(edit rng: Rng) -> Program {
   Program { words: words + [0xbeef, 0xcafe], starts }
 }
 
-data Tally { detours: Int = 0, moved: Set<Op> = Set() }
+data Tally { detours: Int = 0, returns: Int = 0, moved: Set<Op> = Set() }
 
 fn op_at(program: Program, address: u16) -> Op {
   Op.all.first_where(op => op.opcode == program.words[address] / 256) else panic("it's legal")
@@ -65,7 +72,8 @@ fn run_side_by_side(seed: Int, counts: Bool, edit tally: Tally) {
   original.feed(inputs)
   patched.feed(inputs)
 
-  var visits = 0
+  // `given` has the addresses that a `here` or a `call` has told the firmware to come back to.
+  var visits = 0, given = Set<u16>()
   for _ in 0..150 {
     pc = original.pc()
     is_detour = insertions.any(one => one.address == pc)
@@ -77,10 +85,17 @@ fn run_side_by_side(seed: Int, counts: Bool, edit tally: Tally) {
       tally.moved.extend([op_at(program, pc), last_op])
     }
 
-    // Only a computed jump can go where the package couldn't see.
+    for at in [pc, pc + u16(instructions - 1)] {
+      if op_at(program, at) == :here { given.add(at) }
+      if op_at(program, at) == :call { given.add(at + 2) }
+    }
+
+    if last_op == :jump_to and given.has(original.pc()) { tally.returns += 1 }
+
+    // Only an address that the firmware worked out for itself can be one that the package missed.
     if (seconds.has(original.pc()) and wanted.stop == :paused)
         or not program.starts.has(original.pc()) {
-      expect last_op == :jump_to
+      expect last_op == :jump_to and not given.has(original.pc())
       break
     }
 
@@ -117,8 +132,9 @@ test "inserted code runs once each time that its address is reached" (seed: u32)
   run_side_by_side(seed, true, edit tally)
 }
 
-test "those random runs go through a moved copy of every instruction" {
+test "those random runs go through a moved copy of every instruction, and back to given addresses" {
   var tally = Tally {}
   for seed in 0..600 { run_side_by_side(seed, true, edit tally) }
   expect tally.detours > 2000 and tally.moved.size == Op.all.size
+  expect tally.returns > 1000
 }
