@@ -35,6 +35,7 @@ None.
 - If several insertions are at fault, the refusal names the first by address, and of two that overlap,
   the later by address and then by position. So if a new insertion overlaps an installed one, the installed
   one is named, unless the new one's address is higher.
+- A second moved instruction that's `here` ranks as an illegal one does, even if nothing goes back to it.
 - A jump to a second moved instruction is reported only if nothing else is wrong.
 - In a finished image of just 65,536 words, the last word and word 0 aren't adjacent when looking for a
   jump to a second moved instruction.

@@ -109,6 +109,7 @@ refuses the whole set. It has the insertion's `position` in your list, and one o
 | `:illegal_instruction` | A moved instruction is illegal |
 | `:past_end` | A moved instruction isn't wholly inside the original image's length |
 | `:nothing_follows` | The first is `halt` or `jump_to`, so what follows may not be code |
+| `:second_is_here` | Two are moved, and the second is `here`, so the firmware may come back to it |
 | `:jump_to_second` | Two are moved, and some two adjacent words of the finished image, even in a table, read as a `jump`, `call` or branch to the second |
 | `:overlap` | Two insertions would move the same word |
 | `:stray_mark` | An index in `local` isn't that of one of your words |

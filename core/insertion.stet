@@ -22,6 +22,7 @@ pub table Flaw        | description: Str {
   stray_mark          | "marks a word that it doesn't have as local"
   local_too_far       | "has a local word that exceeds its length"
   image_too_large     | "would make the image longer than 65536 words"
+  second_is_here      | "would move two instructions, and the second is a here"
 }
 
 BadInsertion is Shown {
@@ -182,6 +183,9 @@ fn Insertion.detour_from(self, image: [u16], start: Size) -> (Size, List<u16>) f
   var moved = relocated(image, @address, first), moved_end = @address + Int(first.size)
   if first.size == 1 {
     second = op_at(image, moved_end)
+
+    // It would tell the firmware to come back to what's now the jump's operand.
+    if second == :here { fail :second_is_here }
     moved.extend(relocated(image, u16(moved_end), second))
     moved_end += second.size
   }

@@ -24,7 +24,6 @@ test "a moved here or call keeps its old address, and drops a register that it d
 
   expect insert([0x16f0, 40], [nop_at(0)]).words[3..]
     == Op.set.encode(15, n: 2) + jump(40) + jump(2)
-  expect insert([nop, 0x0c10], [nop_at(0)]).words[4..] == Op.set.encode(1, n: 1) + jump(2)
 }
 
 test "added code goes in order of address, and insertions may touch or be empty" {
@@ -56,6 +55,20 @@ expect refusal(nops(3), [nop_at(each(2, 3)), nop_at(0)]) == (0, :past_end)
 // A halt or a jump_to may be moved second, but not first.
 expect refusal([each(0x0000, 0x0d10), nop], [nop_at(0)]) == (0, :nothing_follows)
 expect refusal([nop, each(0x0000, 0x0d10)], [nop_at(0)]) is none
+
+// A here may be moved first, but not second. One that's an operand, or isn't moved, does no harm.
+expect refusal([each(nop, 0x0c10), each(0x0c00, 0x0cff)], [nop_at(0)]) == (0, :second_is_here)
+expect refusal([0x1010, 0x0c10, 0x0c10], [nop_at(0)]) is none
+expect refusal([nop, 0x1010, 0x0c10], [nop_at(0)]) is none
+
+test "a second here ranks as an illegal second instruction does" {
+  (second, flaw) = each((u16(0x0c10), Flaw.second_is_here), (u16(0xffff), Flaw.illegal_instruction))
+  marked = Insertion { address: 0, words: [], local: [0] }
+  expect refusal([0x0000, second], [nop_at(0)]) == (0, :nothing_follows)
+  expect refusal([nop, nop, second], [nop_at(1), nop_at(0)]) == (0, :overlap)
+  expect refusal(nops(3) + [second], [nop_at(2), marked]) == (1, :stray_mark)
+  expect refusal([nop, second] + jump(1), [nop_at(9), marked]) == (1, flaw)
+}
 
 // A third word is moved too, though it stays.
 expect refusal(nops(9), [nop_at(0), nop_at(each(0, 1))]) == (1, :overlap)

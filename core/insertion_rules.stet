@@ -118,6 +118,7 @@ spec fn is_sound_alone(image: [u16], insertion: Insertion) -> Bool {
   not has_own_flaw(image, insertion, :illegal_instruction)
     and not has_own_flaw(image, insertion, :past_end)
     and not has_own_flaw(image, insertion, :nothing_follows)
+    and not has_own_flaw(image, insertion, :second_is_here)
     and not has_own_flaw(image, insertion, :stray_mark)
     and not has_own_flaw(image, insertion, :local_too_far)
 }
@@ -141,6 +142,7 @@ spec fn has_own_flaw(image: [u16], insertion: Insertion, flaw: Flaw) -> Bool {
       is_illegal(image, address) or (moves_two(image, address) and is_illegal(image, address + 1))
     :past_end => moved_end_of(image, address) > image.size
     :nothing_follows => op_in(image, address) is some(:halt | :jump_to)
+    :second_is_here => moves_two(image, address) and op_in(image, address + 1) == :here
     :stray_mark => any mark in local { mark < 0 or mark >= words.size }
     :local_too_far => any mark in local { words.get(mark) is some(word) and word > words.size }
     :jump_to_second | :overlap | :image_too_large => false

@@ -138,6 +138,12 @@ test "a refused addition says why, counting the new ones first, and changes noth
   expect run_on(edit machine, [60]).outputs == [100]
 }
 
+test "a new correction can't make an installed insertion's second moved instruction a here" {
+  var machine = patched([], [cap])
+  here = fix(7, Op.here.encode(5))
+  expect machine.add([here]) fails BadInsertion { position: 0, flaw: :second_is_here }
+}
+
 test "an overlap names the installed insertion, unless the new one's address is higher" {
   var machine = patched([], [nop_at(4)])
   expect machine.add([], [nop_at(each(3, 4))]) fails BadInsertion { position: 1, flaw: :overlap }

@@ -141,15 +141,15 @@ fn here_loop(size: Size) -> List<u8> {
 test "an insertion whose second moved instruction is a here is refused, wherever it's given" {
   image = here_loop(each(5, 3920))
   rom = Firmware(image)
-  expect rom.corrected_with_insertions([], [nop_at(0)]) fails BadInsertion(bad)
-    and bad.position == 0
-  expect Plan.with_insertions(rom, [], [nop_at(0)]) fails BadInsertion(bad) and bad.position == 0
-  expect patchrom.run_with_insertions(image, [], [nop_at(0)], [10], 99) fails BadInsertion(bad)
-    and bad.position == 0
+  wanted = BadInsertion { position: 0, flaw: :second_is_here }
+  nop = [nop_at(0)]
+  expect rom.corrected_with_insertions([], nop) fails BadInsertion(bad) and bad == wanted
+  expect Plan.with_insertions(rom, [], nop) fails BadInsertion(bad) and bad == wanted
+  expect patchrom.run_with_insertions(image, [], nop, [], 9) fails BadInsertion(bad)
+    and bad == wanted
 
   var machine = Machine(rom)
-  expect machine.add([], [nop_at(0)], each(false, true)) fails BadInsertion(bad)
-    and bad.position == 0
+  expect machine.add([], nop, force: each(false, true)) fails BadInsertion(bad) and bad == wanted
   expect machine == Machine(rom)
 }
 

@@ -54,6 +54,7 @@ fn PlainImage.add(edit self, rom: [u16], insertion: Insertion) fails InsertionFl
     if opcode > 0x1a { fail :illegal_instruction }
     if at + size_of(word) > rom.size { fail :past_end }
     if at == address and opcode is 0x00 | 0x0d { fail :nothing_follows }
+    if at > address and opcode == 0x0c { fail :second_is_here }
     match opcode {
       0x0c => moved.extend([set, at])
       0x16 => moved.extend([set, at + 2, 0x1500, Int(rom[at + 1])])
