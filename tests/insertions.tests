@@ -188,6 +188,30 @@ test "a bad insertion is refused before the hardware is looked at" {
   }
 }
 
+fn gives_pair(bad: BadInsertion, address: u16) -> Bool {
+  "{bad}"
+    == "the insertion at index 0 would move two instructions, and two words read as a jump to the second"
+      + " (the first word is at 0x{address.hex(4)} in the finished image)"
+}
+
+test "a refusal says where two words read as a jump, even if they're no jump at all" {
+  code = Op.input.encode(1) + Op.add_n.encode(1, 1, n: 1) + Op.output.encode(1) + jump(0)
+  padded = Firmware(assemble([code, List.filled(5376 - code.size, u16(0))]))
+  expect Plan.with_insertions(padded, [], [nop_at(0)]) fails BadInsertion(bad)
+    and gives_pair(bad, 1)
+
+  with_table = Firmware(assemble([firmware().words, [5000, 7]]))
+  var machine = Machine(with_table)
+  machine.install(Plan.with_insertions(with_table, [], [cap]))
+  expect machine.add([Correction { address: 9, words: [6000] }]) fails BadInsertion(bad)
+    and gives_pair(bad, 9)
+}
+
+test "of several pairs that read as such a jump, a refusal gives the lowest" {
+  rom = Firmware(assemble([Op.input.encode(1), Op.output.encode(1), jump(1), jump(1)]))
+  expect Plan.with_insertions(rom, [], [nop_at(0)]) fails BadInsertion(bad) and gives_pair(bad, 2)
+}
+
 test "a correction still can't pass the original end, and is refused before a bad insertion" {
   stray = Correction { address: 9, words: [0] }
   cases: List<List<Insertion>> = [[], [cap], [nop_at(9)]]
