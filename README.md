@@ -110,7 +110,7 @@ refuses the whole set. It has the insertion's `position` in your list, and one o
 | `:past_end` | A moved instruction isn't wholly inside the original image's length |
 | `:nothing_follows` | The first is `halt` or `jump_to`, so what follows may not be code |
 | `:second_is_here` | Two are moved, and the second is `here`, so the firmware may come back to it |
-| `:jump_to_second` | Two are moved, and some two adjacent words of the finished image, even in a table, read as a `jump`, `call` or branch to the second |
+| `:jump_to_second` | Two are moved, and some two adjacent words of the finished image, even in a table, read as a `jump`, `call` or branch to the second. The refusal's `jump_at` is the first word's address in that image, for the lowest such pair |
 | `:overlap` | Two insertions would move the same word |
 | `:stray_mark` | An index in `local` isn't that of one of your words |
 | `:local_too_far` | A local word exceeds the number of your words |

@@ -47,7 +47,7 @@ test "a bad insertion's message says which and why" {
     "the insertion at index 2 would move an illegal instruction",
     "the insertion at index 2 would move an instruction that isn't wholly inside the image",
     "the insertion at index 2 is at a halt or a jump_to, so what follows may not be code",
-    "the insertion at index 2 would move two instructions, and something jumps to the second",
+    "the insertion at index 2 would move two instructions, and two words read as a jump to the second",
     "the insertion at index 2 would move a word that another insertion moves",
     "the insertion at index 2 marks a word that it doesn't have as local",
     "the insertion at index 2 has a local word that exceeds its length",

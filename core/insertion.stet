@@ -10,14 +10,15 @@ import ./model { State, Trace }
 // count from the start of `words`. Each of them gets the address where the words land added to it.
 pub data Insertion { address: u16, words: List<u16>, local: List<Int> = [] }
 
-// `position` is the insertion's, in the list that was given.
-pub data BadInsertion { position: Size, flaw: Flaw }
+// `position` is the insertion's, in the list that was given. Only `jump_to_second` has a
+// `jump_at`, which is the lowest address in the finished image from which two words read as one.
+pub data BadInsertion { position: Size, flaw: Flaw, jump_at: u16? = none }
 
 pub table Flaw        | description: Str {
   illegal_instruction | "would move an illegal instruction"
   past_end            | "would move an instruction that isn't wholly inside the image"
   nothing_follows     | "is at a halt or a jump_to, so what follows may not be code"
-  jump_to_second      | "would move two instructions, and something jumps to the second"
+  jump_to_second      | "would move two instructions, and two words read as a jump to the second"
   overlap             | "would move a word that another insertion moves"
   stray_mark          | "marks a word that it doesn't have as local"
   local_too_far       | "has a local word that exceeds its length"
@@ -26,7 +27,11 @@ pub table Flaw        | description: Str {
 }
 
 BadInsertion is Shown {
-  fn text(self) -> Text { "the insertion at index {@position} {@flaw.description}" }
+  fn text(self) -> Text {
+    reason = "the insertion at index {@position} {@flaw.description}"
+    at = @jump_at else return reason
+    "{reason} (the first word is at 0x{at.hex(4)} in the finished image)"
+  }
 }
 
 // Where the insertion at a position in the list went. Each end is the address after the last word.
@@ -66,8 +71,9 @@ pub fn insert(image: [u16], insertions: [Insertion]) -> Layout fails BadInsertio
       insertions.get(bad.position) is some(insertion)
         and lay_out(image, insertions) returns finished
         and jumps_to_second(image, insertion.address, finished.words)
+        and is_first_jump(finished.words, bad.jump_at, insertion.address + 1)
     } else {
-      has_flaw(image, insertions, bad.position, bad.flaw)
+      has_flaw(image, insertions, bad.position, bad.flaw) and bad.jump_at is none
     }
   }
 
@@ -75,29 +81,33 @@ pub fn insert(image: [u16], insertions: [Insertion]) -> Layout fails BadInsertio
   if insertions.is_empty() { return layout }
 
   // A second moved instruction has been overwritten by the jump's operand, so nothing may go there.
-  is_target = jump_targets(layout.words)
+  jumps = first_jumps(layout.words)
   for detour in layout.detours {
     moves_two = isa.decode(image[detour.address]).0 is some(first) and first.size == 1
-    if moves_two and is_target[detour.address +% 1] {
-      fail BadInsertion { position: detour.position, flaw: :jump_to_second }
+    if moves_two and jumps[detour.address + 1] is some(at) {
+      fail BadInsertion { position: detour.position, flaw: :jump_to_second, jump_at: at }
     }
   }
 
   layout
 }
 
-// Returns whether a jump, call or branch goes to each address. Code can't be told from tables and
-// operands, so any two adjacent words count.
-fn jump_targets(words: [u16]) -> List<Bool> {
-  claim result.size == address_count
-  claim every address, is_target in result { is_target == jumps_to(words, address) }
+// Returns where the first jump, call or branch to each of these words is. Code can't be told from
+// tables and operands, so any two adjacent words count.
+fn first_jumps(words: [u16]) -> List<u16?> {
+  require words.size <= address_count
+  claim result.size == words.size
+  claim every address, found in result { is_first_jump(words, found, address) }
 
-  var is_target = List.filled(address_count, false)
-  for at in 1..words.size {
-    if isa.decode(words[at - 1]).0 is some(op) and op.has_target() { is_target[words[at]] = true }
+  var jumps: List<u16?> = List.filled(words.size, none)
+  for at, target in words {
+    invariant every address, found in jumps { is_first_jump(words[..at], found, address) }
+
+    is_operand = at > 0 and isa.decode(words[at - 1]).0 is some(op) and op.has_target()
+    if is_operand and target < words.size and jumps[target] is none { jumps[target] = u16(at - 1) }
   }
 
-  is_target
+  jumps
 }
 
 // Finishes the image, and finds every flaw but a jump to a second moved instruction.
@@ -107,7 +117,9 @@ fn lay_out(image: [u16], insertions: [Insertion]) -> Layout fails BadInsertion {
   claim terminates
   claim if succeeds { is_laid_out(image, insertions, result.words, result.detours) }
   claim if succeeds { are_sound(image, insertions) }
-  claim if fails BadInsertion(bad) { has_flaw(image, insertions, bad.position, bad.flaw) }
+  claim if fails BadInsertion(bad) {
+    has_flaw(image, insertions, bad.position, bad.flaw) and bad.jump_at is none
+  }
 
   var words = copy image, detours = List<Detour>()
   order = positions_by_address(insertions)

@@ -122,6 +122,11 @@ test "a jump to the second is found anywhere in the finished image" {
   expect refusal(image, [nop_at(0)]) == (0, :jump_to_second)
 }
 
+test "the pair that's given leads to the insertion that's named, though another is lower" {
+  expect insert(nops(4) + jump(3) + jump(1), [nop_at(2), nop_at(0)]) fails BadInsertion(bad)
+    and bad == BadInsertion { position: 1, flaw: :jump_to_second, jump_at: 6 }
+}
+
 test "words that only looked like such a jump before the image was finished don't count" {
   expect refusal(nops(9), [Insertion { address: 0, words: jump(1), local: [1] }]) is none
   expect refusal(nops(2) + [0x1010, 0x1500, 1], [nop_at(0), nop_at(2)]) is none

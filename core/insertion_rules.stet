@@ -150,10 +150,20 @@ spec fn has_own_flaw(image: [u16], insertion: Insertion, flaw: Flaw) -> Bool {
 }
 
 spec fn jumps_to_second(image: [u16], address: Int, finished: [u16]) -> Bool {
-  moves_two(image, address) and jumps_to(finished, address + 1)
+  moves_two(image, address) and any at in 0..finished.size { is_jump(finished, at, address + 1) }
+}
+
+// Whether `found` is where the lowest pair that reads as a jump to `target` is, or none if none
+// does.
+spec fn is_first_jump(words: [u16], found: u16?, target: Int) -> Bool {
+  match found {
+    some(first) => is_jump(words, first, target)
+      and every at in 0..first { not is_jump(words, at, target) }
+    none => every at in 0..words.size { not is_jump(words, at, target) }
+  }
 }
 
 // The opcodes from 0x15 to 0x1a are those of `jump`, `call` and the four branches.
-spec fn jumps_to(words: [u16], address: Int) -> Bool {
-  any at in 1..words.size { 0x15 <= words[at - 1] / 256 <= 0x1a and words[at] == address }
+spec fn is_jump(words: [u16], at: Int, target: Int) -> Bool {
+  0 <= at < words.size - 1 and 0x15 <= words[at] / 256 <= 0x1a and words[at + 1] == target
 }

@@ -2,7 +2,7 @@
 
 import patchrom {
   BadCorrection, BadInsertion, Correction, Diversion, DoesNotFit, Firmware, Hardware, Insertion,
-  Machine, Op, PatchRegister, Plan, Report, Substitution, assemble,
+  InsertionFlaw, Machine, Op, PatchRegister, Plan, Report, Substitution, assemble,
 }
 
 // Sends twice each reading.
@@ -50,6 +50,20 @@ fn run_on(edit machine: Machine, inputs: [u16]) -> Report {
   report = machine.run(99)
   expect report.stop == :needs_input
   report
+}
+
+// Makes the addition, and returns the position and flaw if it's refused for a bad insertion.
+fn refusal(
+  edit machine: Machine,
+  corrections: [Correction],
+  insertions: [Insertion] = [],
+  force: Bool = false,
+) -> (Int, InsertionFlaw)? {
+  machine.add(corrections, insertions, force) catch BadInsertion(bad) {
+    return (bad.position, bad.flaw)
+  }
+
+  none
 }
 
 test "additions add up, and an install still replaces them all" {
@@ -130,10 +144,10 @@ test "a refused addition says why, counting the new ones first, and changes noth
   expect machine == before
   expect machine.add([fix(9, [0])]) fails BadCorrection.outside_image(0)
   expect machine == before
-  expect machine.add([], [nop_at(7)]) fails BadInsertion { position: 0, flaw: :overlap }
+  expect refusal(edit machine, [], [nop_at(7)]) == (0, :overlap)
   expect machine == before
   halt = fix(6, Op.halt.encode())
-  expect machine.add([halt], [nop_at(1)]) fails BadInsertion { position: 1, flaw: :nothing_follows }
+  expect refusal(edit machine, [halt], [nop_at(1)]) == (1, :nothing_follows)
   expect machine == before
   expect run_on(edit machine, [60]).outputs == [100]
 }
@@ -141,12 +155,12 @@ test "a refused addition says why, counting the new ones first, and changes noth
 test "a new correction can't make an installed insertion's second moved instruction a here" {
   var machine = patched([], [cap])
   here = fix(7, Op.here.encode(5))
-  expect machine.add([here]) fails BadInsertion { position: 0, flaw: :second_is_here }
+  expect refusal(edit machine, [here]) == (0, :second_is_here)
 }
 
 test "an overlap names the installed insertion, unless the new one's address is higher" {
   var machine = patched([], [nop_at(4)])
-  expect machine.add([], [nop_at(each(3, 4))]) fails BadInsertion { position: 1, flaw: :overlap }
+  expect refusal(edit machine, [], [nop_at(each(3, 4))]) == (1, :overlap)
 }
 
 test "a plan that was made for other hardware is planned afresh for this chip" {
@@ -215,7 +229,7 @@ test "corrections, insertions and hardware are reported first, in that order, an
   good = fix(5, [9])
   force = each(false, true)
   expect machine.add([good, fix(9, [0])], [cap, cap], force) fails BadCorrection.outside_image(1)
-  expect machine.add([good], [cap, cap], force) fails BadInsertion { position: 1, flaw: :overlap }
+  expect refusal(edit machine, [good], [cap, cap], force) == (1, :overlap)
   expect machine.add([good], [cap], force) fails DoesNotFit.needs_spare_words(17)
   expect machine.add([good]) fails :inside_correction(4)
 }

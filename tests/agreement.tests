@@ -207,7 +207,7 @@ fn insert_at_random(seed: Int, edit tally: Tally) -> InsertionFlaw? {
   if image.faults.first() is some(first) {
     expect firmware.corrected_with_insertions(corrections, insertions) fails BadInsertion(bad)
       and bad == first
-      and (bad.flaw != :jump_to_second or "{bad}".contains("0x{image.pairs[0].hex(4)}"))
+      and (first.jump_at is not some(at) or "{bad}".contains("0x{at.hex(4)}"))
     return first.flaw
   }
 

@@ -173,7 +173,7 @@ test "a bad insertion is refused before the hardware is looked at" {
       BadInsertion { position: 0, flaw: :stray_mark },
     ),
     (halts, [nop_at(0)], BadInsertion { position: 0, flaw: :nothing_follows }),
-    (loops, [nop_at(0)], BadInsertion { position: 0, flaw: :jump_to_second }),
+    (loops, [nop_at(0)], BadInsertion { position: 0, flaw: :jump_to_second, jump_at: 2 }),
   ]
 
   hardware = Hardware { comparators: each(0, 8) }
@@ -189,9 +189,10 @@ test "a bad insertion is refused before the hardware is looked at" {
 }
 
 fn gives_pair(bad: BadInsertion, address: u16) -> Bool {
-  "{bad}"
-    == "the insertion at index 0 would move two instructions, and two words read as a jump to the second"
-      + " (the first word is at 0x{address.hex(4)} in the finished image)"
+  bad.jump_at == address
+    and "{bad}"
+      == "the insertion at index 0 would move two instructions, and two words read as a jump to the second"
+        + " (the first word is at 0x{address.hex(4)} in the finished image)"
 }
 
 test "a refusal says where two words read as a jump, even if they're no jump at all" {
@@ -236,6 +237,7 @@ test "the image may grow to fill the ROM, and no further" {
   expect Plan.with_insertions(nops(65_532), [], [nop_at(0)]) fails BadInsertion {
     position: 0,
     flaw: :image_too_large,
+    ..,
   }
 }
 

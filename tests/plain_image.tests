@@ -6,14 +6,8 @@ import patchrom { BadInsertion, Insertion, InsertionFlaw }
 // The addresses that one insertion moved, and those of its added code.
 pub data Placed { moved: List<Int>, added: List<Int> }
 
-// The words and places only count if there are no faults. For each fault that's a jump to a second
-// moved instruction, `pairs` has the lowest address from which two words read as one.
-pub data PlainImage {
-  words: List<u16>,
-  places: List<Placed> = [],
-  faults: List<BadInsertion> = [],
-  pairs: List<Int> = [],
-}
+// The words and places only count if there are no faults.
+pub data PlainImage { words: List<u16>, places: List<Placed> = [], faults: List<BadInsertion> = [] }
 
 fn size_of(word: Int) -> Int {
   if word / 256 >= 0x10 { 2 } else { 1 }
@@ -40,8 +34,7 @@ pub fn plain_image(rom: [u16], insertions: [Insertion]) -> PlainImage {
     pairs = addresses(0, image.words.size - 1)
       .filter(at => 0x15 <= image.words[at] / 256 <= 0x1a and image.words[at + 1] == second)
     if pairs.min() is some(lowest) {
-      image.faults.push(BadInsertion { position, flaw: :jump_to_second })
-      image.pairs.push(lowest)
+      image.faults.push(BadInsertion { position, flaw: :jump_to_second, jump_at: u16(lowest) })
     }
   }
 
