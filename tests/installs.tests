@@ -152,6 +152,35 @@ test "trying again gives up on a machine that halts, waits or loops inside the c
   expect not install_soon(edit machine, plan, edit outputs)
 }
 
+// The same routine, but it calls another to multiply.
+fn calling_routine() -> Firmware {
+  Firmware(assemble([
+    Op.input.encode(1),           // 0
+    Op.set.encode(2, n: 2),       // 1
+    Op.call.encode(15, n: 10),    // 3
+    Op.add_n.encode(1, 1, n: 0),  // 5
+    Op.output.encode(1),          // 7
+    Op.jump.encode(n: 0),         // 8
+    Op.multiply.encode(1, 2),     // 10
+    Op.jump_to.encode(15),        // 11
+  ]))
+}
+
+const calling_fix = Correction {
+  address: 1,
+  words: Op.set.encode(2, n: 3) + Op.call.encode(15, n: 10) + Op.add_n.encode(1, 1, n: 7),
+}
+
+test "trying again doesn't install inside a call that the correction makes" {
+  var machine = Machine(calling_routine()), outputs = List<u16>()
+  start_reading(edit machine, 2)
+  expect install_soon(edit machine, Plan(calling_routine(), [calling_fix]), edit outputs)
+  expect machine.pc() == 0 and outputs == [20]
+
+  machine.feed([10])
+  expect machine.run(99).outputs == [37]
+}
+
 test "a return address inside a correction isn't seen" {
   firmware = Firmware(assemble([Op.call.encode(15, n: 3), Op.halt.encode(), Op.jump_to.encode(15)]))
   var machine = Machine(firmware)
