@@ -181,6 +181,23 @@ test "trying again doesn't install inside a call that the correction makes" {
   expect machine.run(99).outputs == [37]
 }
 
+test "wherever trying again starts, each reading gets the old image's answer or the new one's" {
+  (firmware, whole) = each((routine(), fix), (calling_routine(), calling_fix))
+  word_by_word = List.filled_by(whole.words.size, i => Correction {
+    address: u16(whole.address + i),
+    words: [whole.words[i]],
+  })
+
+  plan = Plan(firmware, if each(false, true) { word_by_word } else { [whole] })
+
+  var machine = Machine(firmware)
+  machine.feed([10, 10, 10])
+  var outputs = machine.run(each(0..13)).outputs
+  expect install_soon(edit machine, plan, edit outputs)
+  outputs.extend(machine.run(99).outputs)
+  expect outputs is [37, 37, 37] | [20, 37, 37] | [20, 20, 37]
+}
+
 test "a return address inside a correction isn't seen" {
   firmware = Firmware(assemble([Op.call.encode(15, n: 3), Op.halt.encode(), Op.jump_to.encode(15)]))
   var machine = Machine(firmware)
