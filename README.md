@@ -185,24 +185,24 @@ it's partway through the correction, and a change there changes the correction. 
 disappears is changed. Adding, removing or resizing one insertion moves the added code of those at
 higher addresses, so that changes them too.
 
-If it's refused, run on and try again:
+If it's refused, don't just step until it's accepted, since the check has limits. Run on to an address
+that you know is safe, such as the top of the main loop, and try again there:
 
 ```stet
-// Returns whether the plan went in. What the machine sends in the meantime is added to `outputs`.
-fn install_soon(edit machine: Machine, plan: Plan, edit outputs: List<u16>) -> Bool {
-  // The machine may be in a loop that never leaves the correction, so the tries are limited.
+// Runs until pc is at `safe`, and installs the plan there or not at all. Returns whether it went
+// in. What the machine sends in the meantime is added to `outputs`.
+fn install_at(edit machine: Machine, plan: Plan, safe: u16, edit outputs: List<u16>) -> Bool {
+  // The machine may be in a loop that never gets there, so the steps are limited.
   for _ in 0..1000 {
-    machine.install(plan) catch :inside_correction(_) {
-      report = machine.run(1)
-      outputs.extend(report.outputs)
-      if report.stop != :paused { return false }
-      continue
-    }
-
-    return true
+    if machine.pc() == safe { break }
+    report = machine.run(1)
+    outputs.extend(report.outputs)
+    if report.stop != :paused { break }
   }
 
-  false
+  if machine.pc() != safe { return false }
+  machine.install(plan) catch :inside_correction(_) { return false }
+  true
 }
 ```
 
@@ -212,8 +212,7 @@ address makes sense in the new code.
 
 **The check has limits,** and past them the machine may do what neither image would.
 - It doesn't see a return address. While a corrected routine is calling another, pc is outside the
-  correction, and the install goes ahead. `install_soon` would stop at just such a call, so run that
-  kind of firmware to a point that you know is safe, such as its main loop's wait for input. The same goes
+  correction, and the install goes ahead, even if the other routine is waiting for input. The same goes
   for a `call` among your inserted words, whose return address is in added code.
 - It doesn't see a routine that you gave as separate corrections, even if they touch, overlap or share
   a diversion. Between two of them, the install goes ahead.

@@ -1,6 +1,6 @@
 // Installs into a machine that's partway through its firmware.
 
-import patchrom { Correction, Firmware, Hardware, Machine, Op, Plan, assemble }
+import patchrom { Correction, Firmware, Hardware, Insertion, Machine, Op, Plan, assemble }
 
 // Sends 20 for a reading of 10, which should have been 37.
 fn routine() -> Firmware {
@@ -115,28 +115,35 @@ test "a machine that's stuck inside a correction takes it only by force" {
   expect report.outputs == [0] and report.stop == :halted
 }
 
-// This is README.md's example.
-fn install_soon(edit machine: Machine, plan: Plan, edit outputs: List<u16>) -> Bool {
-  // The machine may be in a loop that never leaves the correction, so the tries are limited.
+// Runs until pc is at `safe`, and installs the plan there or not at all. Returns whether it went
+// in. What the machine sends in the meantime is added to `outputs`.
+fn install_at(edit machine: Machine, plan: Plan, safe: u16, edit outputs: List<u16>) -> Bool {
+  // The machine may be in a loop that never gets there, so the steps are limited.
   for _ in 0..1000 {
-    machine.install(plan) catch :inside_correction(_) {
-      report = machine.run(1)
-      outputs.extend(report.outputs)
-      if report.stop != :paused { return false }
-      continue
-    }
-
-    return true
+    if machine.pc() == safe { break }
+    report = machine.run(1)
+    outputs.extend(report.outputs)
+    if report.stop != :paused { break }
   }
 
-  false
+  if machine.pc() != safe { return false }
+  machine.install(plan) catch :inside_correction(_) { return false }
+  true
 }
 
-test "running on and trying again installs at the end of the correction, and loses no output" {
+const readme: [u8] = embed "../README.md"
+const this_file: [u8] = embed "installs.tests"
+
+test "README.md shows the install_at that's tested here" {
+  shown = readme.utf8_lossy().split_text("```").filter(block => block.contains("fn install_at("))
+  expect shown.size == 1 and this_file.contains(shown[0].trim_prefix("stet"))
+}
+
+test "running on and trying again installs at the address that's given, and loses no output" {
   var machine = Machine(routine()), outputs = List<u16>()
   start_reading(edit machine, 2)
   with_output = Correction { ..fix, words: fix.words + Op.output.encode(1) }
-  expect install_soon(edit machine, Plan(routine(), [with_output]), edit outputs)
+  expect install_at(edit machine, Plan(routine(), [with_output]), 7, edit outputs)
   expect machine.pc() == 7 and outputs == [20]
 
   machine.feed([10])
@@ -149,7 +156,21 @@ test "trying again gives up on a machine that halts, waits or loops inside the c
   var machine = Machine(firmware), outputs = List<u16>()
   _ = machine.run(1)
   plan = Plan(firmware, [Correction { address: 0, words: Op.here.encode(1) + stuck }])
-  expect not install_soon(edit machine, plan, edit outputs)
+  expect not install_at(edit machine, plan, each(0, 1), edit outputs)
+  expect machine.plan == Plan.empty(firmware)
+}
+
+test "a machine that waits in added code gets to the safe address only once it's fed" {
+  var machine = Machine(routine()), outputs = List<u16>()
+  with_nop = Plan.with_insertions(routine(), [], [Insertion { address: 0, words: Op.nop.encode() }])
+  machine.install(with_nop)
+  expect machine.run(99).stop == :needs_input and machine.pc() == 10
+  expect not install_at(edit machine, Plan.empty(routine()), 0, edit outputs)
+  expect machine.plan == with_nop
+
+  machine.feed([10])
+  expect install_at(edit machine, Plan.empty(routine()), 0, edit outputs)
+  expect outputs == [20] and machine.pc() == 0 and machine.plan == Plan.empty(routine())
 }
 
 // The same routine, but it calls another to multiply.
@@ -174,7 +195,7 @@ const calling_fix = Correction {
 test "trying again doesn't install inside a call that the correction makes" {
   var machine = Machine(calling_routine()), outputs = List<u16>()
   start_reading(edit machine, 2)
-  expect install_soon(edit machine, Plan(calling_routine(), [calling_fix]), edit outputs)
+  expect install_at(edit machine, Plan(calling_routine(), [calling_fix]), 0, edit outputs)
   expect machine.pc() == 0 and outputs == [20]
 
   machine.feed([10])
@@ -193,7 +214,7 @@ test "wherever trying again starts, each reading gets the old image's answer or 
   var machine = Machine(firmware)
   machine.feed([10, 10, 10])
   var outputs = machine.run(each(0..13)).outputs
-  expect install_soon(edit machine, plan, edit outputs)
+  expect install_at(edit machine, plan, 0, edit outputs)
   outputs.extend(machine.run(99).outputs)
   expect outputs is [37, 37, 37] | [20, 37, 37] | [20, 20, 37]
 }
