@@ -233,3 +233,39 @@ test "corrections, insertions and hardware are reported first, in that order, an
   expect machine.add([good], [cap], force) fails DoesNotFit.needs_spare_words(17)
   expect machine.add([good]) fails :inside_correction(4)
 }
+
+test "a correction can't shift the instructions around an installed insertion" {
+  force = each(false, true)
+  var capped = patched([], [cap])
+  before = copy capped
+  early_output = fix(4, Op.nop.encode() + Op.output.encode(1) + Op.nop.encode())
+  expect refusal(edit capped, [early_output], [], force) is some((0, _))
+  expect capped == before and run_on(edit capped, [60]).outputs == [100]
+
+  var echoing = patched([], [Insertion { ..echo, address: 4 }])
+  swapped = fix(3, Op.add_n.encode(1, 1, n: 300) + Op.multiply.encode(1, 2))
+  expect refusal(edit echoing, [swapped], [], force) is some((0, _))
+  expect run_on(edit echoing, [10]).outputs == [20, 20]
+}
+
+test "a correction may run into an installed insertion if it leaves the word there" {
+  var machine = patched([], [cap])
+  machine.add([fix(4, Op.add_n.encode(1, 1, n: 7) + Op.output.encode(1))])
+  expect run_on(edit machine, [10, 60]).outputs == [27, 100]
+}
+
+test "whether a correction runs into an insertion is judged for each by itself" {
+  var machine = patched([], [cap])
+  (add_seven, output) = (Op.add_n.encode(1, 1, n: 7), Op.output.encode(2))
+  expect refusal(edit machine, [fix(4, add_seven + output)]) is some((0, _))
+  machine.add([fix(4, add_seven), fix(6, output)])
+  expect run_on(edit machine, [10]).outputs == [2]
+}
+
+test "the word at an insertion is compared with the one that the installed corrections give" {
+  var machine = patched([fix(6, Op.output.encode(2))], [cap])
+  original = Op.output.encode(1)[0]
+  jump = Op.jump.encode()[0]
+  expect refusal(edit machine, [fix(5, [7, each(original, jump)])]) is some((0, _))
+  expect machine.add([fix(5, [7] + Op.output.encode(2))]) succeeds
+}
