@@ -256,3 +256,12 @@ spec fn is_kept(earlier: Correction, kept: Correction, added: [Correction]) -> B
       kept.words[i] == word or any one in added { one.covers(earlier.address + i) }
     }
 }
+
+// Whether one of the corrections starts before this address, and changes the word there.
+pub spec fn run_into(corrections: [Correction], words: [u16], address: Int) -> Bool {
+  any one in corrections {
+    one.address < address
+      and one.covers(address)
+      and words.get(address) != one.words[address - one.address]
+  }
+}

@@ -2,7 +2,7 @@
 
 import ./cpu { Code, Cpu, Report, is_report_of }
 import ./firmware {
-  BadCorrection, Correction, Firmware, are_valid, is_merged, keeps_whole, reads_the_same,
+  BadCorrection, Correction, Firmware, are_valid, is_merged, keeps_whole, reads_the_same, run_into,
 }
 import ./grouping { DoesNotFit, Hardware }
 import ./insertion { BadInsertion, Insertion }
@@ -110,6 +110,14 @@ pub fn Machine.add(
     is_merged(corrections, old @plan.corrections, @plan.corrections)
       and @plan.insertions == all_insertions
       and rom_of(self) == earlier.corrected_with_insertions(corrections, all_insertions).words
+  }
+
+  // Even if it's forced, no new correction runs into an installed insertion and changes the word
+  // there.
+  claim if succeeds {
+    every installed in old @plan.insertions {
+      not run_into(corrections, earlier.words, installed.address)
+    }
   }
 
   // The plan is just what planning the whole would give, and is refused only as an install would
