@@ -22,6 +22,7 @@ None.
    or leaves in registers or RAM.
 10. An addition loses no earlier fix, except for the words that it overrules.
 11. A refused addition changes nothing.
+12. No added correction runs into an installed insertion's address and changes the word there.
 
 ## Other rules
 - Corrections may come in any order, and may overlap where they agree. If two disagree, or one goes

@@ -160,6 +160,10 @@ fn main() {
   stays, and so does every installed insertion. Two new corrections that disagree are refused, and so is
   a new insertion that would move the same word as an installed one.
 - Corrections still apply first, so a new one that covers a moved word changes the moved instruction.
+- A new correction that starts before an installed insertion's address, and changes the word there, may
+  shift the instructions around it. So that's a `BadInsertion` with the flaw `:correction_runs_in`, which
+  comes before any other, and names the first such insertion by address. Each correction counts by itself,
+  and is compared with the firmware as the installed corrections leave it, not with the insertion's `jump`.
 - The whole is planned afresh for this machine's hardware, so earlier fixes may be regrouped. A word
   that's put back to the original needs no comparator.
 - `machine.plan` is then an ordinary plan. Its `corrections` and `insertions` have the new ones first,
@@ -235,7 +239,9 @@ your fixes still do their job, and in these cases one can stop working with no r
   code goes stale if it's in a register, in RAM or written into another word of yours. That can happen
   even while the machine waits for input.
 - A new correction shifts the instructions around an installed insertion. The insertion keeps its address,
-  so it may now come before a different instruction, or in the middle of one.
+  so it may now come before a different instruction, or in the middle of one. `:correction_runs_in` stops
+  only some of those. A correction that starts just at the address, ends before it or leaves its word as it
+  was isn't refused, and a new insertion and a whole install aren't checked.
 - The machine is partway through a fix in a way that "Patching a running machine" says the check can't see.
 
 **Insertions**
@@ -285,8 +291,10 @@ your fixes still do their job, and in these cases one can stop working with no r
   insertions. The plan's lists are as "Adding a fix" describes them.
 - Its plan is the one that `Plan.with_insertions` makes of those lists for this chip, so all that's proved
   of plans holds for it.
-- It's refused exactly when the new corrections are bad by themselves, those lists get no plan, or an
-  install of that plan would be refused, and it gives the first of those reasons.
+- Forced or not, no added correction starts before an installed insertion and changes the word there.
+- It's refused exactly when the new corrections are bad by themselves, one runs into an insertion in that
+  way, those lists get no plan, or an install of that plan would be refused, and it gives the first of those
+  reasons.
 - A refused addition changes nothing. No addition touches the program counter, registers, RAM or queued
   inputs.
 

@@ -257,6 +257,25 @@ spec fn is_kept(earlier: Correction, kept: Correction, added: [Correction]) -> B
     }
 }
 
+// Returns whether each word would be changed by a correction that starts before it.
+internal fn Firmware.words_run_into(self, corrections: [Correction]) -> List<Bool> {
+  proved require are_valid(corrections, @words.size)
+  claim result.size == @words.size
+  claim every address, is_run_into in result {
+    is_run_into == run_into(corrections, @words, address)
+  }
+
+  var is_run_into = List.filled(@words.size, false)
+  for correction in corrections {
+    for i in 1..correction.words.size {
+      address = correction.address + i
+      if @words[address] != correction.words[i] { is_run_into[address] = true }
+    }
+  }
+
+  is_run_into
+}
+
 // Whether one of the corrections starts before this address, and changes the word there.
 pub spec fn run_into(corrections: [Correction], words: [u16], address: Int) -> Bool {
   any one in corrections {

@@ -24,6 +24,7 @@ pub table Flaw        | description: Str {
   local_too_far       | "has a local word that exceeds its length"
   image_too_large     | "would make the image longer than 65536 words"
   second_is_here      | "would move two instructions, and the second is a here"
+  correction_runs_in  | "is installed at a word that a new correction would run into and change"
 }
 
 BadInsertion is Shown {
@@ -42,8 +43,8 @@ internal fn Detour.moved_any(self, start: Int, end: Int) -> Bool {
   start < end and start < @moved_end and @address < end
 }
 
-internal spec fn Detour.is_in_bounds(self, image_size: Int) -> Bool {
-  @address < @moved_end <= @added_at < @added_end <= image_size
+internal spec fn Detour.is_in_bounds(self, old_size: Int, new_size: Int) -> Bool {
+  @address < @moved_end <= old_size <= @added_at < @added_end <= new_size
 }
 
 // An image with its added code. The detours are in order of address.

@@ -19,6 +19,18 @@ pub spec fn is_laid_out(
     and keeps_the_rest(image, detours, words)
 }
 
+// Whether each insertion has a detour at its address, and those are in order of address.
+pub spec fn are_detours_of(insertions: [Insertion], detours: [Detour]) -> Bool {
+  (every position in 0..insertions.size {
+    any detour in detours { detour.position == position }
+  })
+    and every j, detour in detours {
+      insertions.get(detour.position) is some(insertion)
+        and detour.address == insertion.address
+        and every i in 0..j { detours[i].address < detour.address }
+    }
+}
+
 // They're in order of address, and their added code fills all from the old end to the new one.
 spec fn are_in_sequence(detours: [Detour], old_size: Int, new_size: Int) -> Bool {
   old_size <= new_size <= 65_536
@@ -134,7 +146,7 @@ spec fn has_flaw(image: [u16], insertions: [Insertion], position: Int, flaw: Fla
   }
 }
 
-// The flaws that don't depend on the other insertions.
+// The flaws that don't depend on the other insertions, or on what's installed.
 spec fn has_own_flaw(image: [u16], insertion: Insertion, flaw: Flaw) -> Bool {
   Insertion { address, words, local } = insertion
   match flaw {
@@ -145,7 +157,7 @@ spec fn has_own_flaw(image: [u16], insertion: Insertion, flaw: Flaw) -> Bool {
     :second_is_here => moves_two(image, address) and op_in(image, address + 1) == :here
     :stray_mark => any mark in local { mark < 0 or mark >= words.size }
     :local_too_far => any mark in local { words.get(mark) is some(word) and word > words.size }
-    :jump_to_second | :overlap | :image_too_large => false
+    :jump_to_second | :overlap | :image_too_large | :correction_runs_in => false
   }
 }
 

@@ -123,6 +123,7 @@ pub fn Machine.add(
   // The plan is just what planning the whole would give, and is refused only as an install would
   // be.
   claim if rom.merge(corrections, old @plan.corrections) returns all_corrections
+      and (old @plan).first_run_into(corrections) is none
       and Plan.with_insertions(rom, all_corrections, all_insertions, @hardware) returns whole
       and (force or is_safe_to_install(old self, whole)) {
     succeeds and @plan == whole
@@ -134,7 +135,11 @@ pub fn Machine.add(
   claim (fails BadCorrection) == not are_valid(corrections, rom.words.size)
   claim if fails BadCorrection(reason) { earlier.corrected(corrections) fails reason }
   claim if fails BadInsertion(reason) {
-    earlier.corrected_with_insertions(corrections, all_insertions) fails BadInsertion(reason)
+    if (old @plan).first_run_into(corrections) is some(position) {
+      reason.flaw == :correction_runs_in and reason.position == insertions.size + position
+    } else {
+      earlier.corrected_with_insertions(corrections, all_insertions) fails BadInsertion(reason)
+    }
   }
 
   claim if fails DoesNotFit(reason) {
@@ -149,6 +154,10 @@ pub fn Machine.add(
   }
 
   merged = @plan.firmware.merge(corrections, @plan.corrections)
+  if @plan.first_run_into(corrections) is some(position) {
+    fail BadInsertion { position: insertions.size + position, flaw: :correction_runs_in }
+  }
+
   plan = Plan.with_insertions(@plan.firmware, merged, insertions + @plan.insertions, @hardware)
   @install(plan, force)
 }

@@ -1,8 +1,10 @@
 // Plans: what to load into the patch registers and the spare memory.
 
-import ./firmware { BadCorrection, Correction, Firmware, are_valid, is_corrected, keeps_whole }
+import ./firmware {
+  BadCorrection, Correction, Firmware, are_valid, is_corrected, keeps_whole, run_into,
+}
 import ./grouping { DiversionSize, DoesNotFit, Hardware, Span }
-import ./insertion { BadInsertion, Detour, Insertion, Layout, insert }
+import ./insertion { BadInsertion, Detour, Insertion, Layout, are_detours_of, insert }
 import ./isa
 
 // A fetch from this address gets this word, and takes no longer.
@@ -39,7 +41,8 @@ pub type Plan {
 }
   claim @firmware.words.size <= @image_size <= isa.address_count
   claim are_valid(@corrections, @firmware.words.size)
-  claim every detour in @detours { detour.is_in_bounds(@image_size) }
+  claim every detour in @detours { detour.is_in_bounds(@firmware.words.size, @image_size) }
+  claim are_detours_of(@insertions, @detours)
   claim every register in @registers { register.is_in_bounds(@image_size, @spare.size) }
 
   // The ROM has nothing past the firmware's end, so a register supplies each added word.
@@ -155,6 +158,31 @@ pub fn Plan.with_insertions(
   lay_out(firmware, corrections, insertions, spans, image)
 }
 
+// Returns the position of this plan's first insertion, by address, whose word would be changed by
+// an added correction that starts before it. That may shift the instructions around the insertion.
+internal fn Plan.first_run_into(self, added: [Correction]) -> Size? {
+  proved require are_valid(added, @firmware.words.size)
+  spec earlier = @firmware.corrected(@corrections).words
+
+  claim if result is some(position) {
+    @insertions.get(position) is some(named) and run_into(added, earlier, named.address)
+  }
+
+  claim every one in @insertions {
+    if run_into(added, earlier, one.address) {
+      result is some(position) and @insertions[position].address <= one.address
+    }
+  }
+
+  if @detours.is_empty() { return none }
+  installed = @firmware.corrected(@corrections) catch bad {
+    panic("a plan's corrections are valid, but {bad}")
+  }
+
+  is_run_into = installed.words_run_into(added)
+  @detours.first_where(detour => is_run_into[detour.address])?.position
+}
+
 // The plan that patches nothing. Installing it takes a chip back to its original firmware.
 pub fn Plan.empty(firmware: Firmware) -> Plan {
   claim result.firmware == firmware and result.words_seen() == firmware.words
@@ -209,7 +237,11 @@ fn lay_out(
 ) -> Plan {
   require firmware.words.size <= image.words.size <= isa.address_count
   proved require are_valid(corrections, firmware.words.size)
-  proved require every detour in image.detours { detour.is_in_bounds(image.words.size) }
+  proved require every detour in image.detours {
+    detour.is_in_bounds(firmware.words.size, image.words.size)
+  }
+
+  proved require are_detours_of(insertions, image.detours)
   proved require grouping.are_in_order(spans)
   proved require every span in spans { span.last < image.words.size and span.size() <= 256 }
   proved require covers_changes(spans, firmware.words, image.words)

@@ -239,12 +239,12 @@ test "a correction can't shift the instructions around an installed insertion" {
   var capped = patched([], [cap])
   before = copy capped
   early_output = fix(4, Op.nop.encode() + Op.output.encode(1) + Op.nop.encode())
-  expect refusal(edit capped, [early_output], [], force) is some((0, _))
+  expect refusal(edit capped, [early_output], [], force) == (0, :correction_runs_in)
   expect capped == before and run_on(edit capped, [60]).outputs == [100]
 
   var echoing = patched([], [Insertion { ..echo, address: 4 }])
   swapped = fix(3, Op.add_n.encode(1, 1, n: 300) + Op.multiply.encode(1, 2))
-  expect refusal(edit echoing, [swapped], [], force) is some((0, _))
+  expect refusal(edit echoing, [swapped], [], force) == (0, :correction_runs_in)
   expect run_on(edit echoing, [10]).outputs == [20, 20]
 }
 
@@ -257,7 +257,7 @@ test "a correction may run into an installed insertion if it leaves the word the
 test "whether a correction runs into an insertion is judged for each by itself" {
   var machine = patched([], [cap])
   (add_seven, output) = (Op.add_n.encode(1, 1, n: 7), Op.output.encode(2))
-  expect refusal(edit machine, [fix(4, add_seven + output)]) is some((0, _))
+  expect refusal(edit machine, [fix(4, add_seven + output)]) == (0, :correction_runs_in)
   machine.add([fix(4, add_seven), fix(6, output)])
   expect run_on(edit machine, [10]).outputs == [2]
 }
@@ -266,6 +266,26 @@ test "the word at an insertion is compared with the one that the installed corre
   var machine = patched([fix(6, Op.output.encode(2))], [cap])
   original = Op.output.encode(1)[0]
   jump = Op.jump.encode()[0]
-  expect refusal(edit machine, [fix(5, [7, each(original, jump)])]) is some((0, _))
+  expect refusal(edit machine, [fix(5, [7, each(original, jump)])]) == (0, :correction_runs_in)
   expect machine.add([fix(5, [7] + Op.output.encode(2))]) succeeds
+}
+
+test "the first insertion by address that's run into is named, after bad corrections alone" {
+  var machine = patched([], [cap, echo])
+  into_cap = fix(5, [0] + Op.halt.encode())
+  into_echo = fix(0, Op.input.encode(1) + Op.set.encode(3))
+  expect refusal(edit machine, [into_cap, into_echo]) == (1, :correction_runs_in)
+  expect refusal(edit machine, [into_cap], [nop_at(0), nop_at(0)]) == (2, :correction_runs_in)
+  expect machine.add([into_cap, fix(9, [0])]) fails BadCorrection.outside_image(1)
+}
+
+test "a correction isn't checked against a new insertion, or in a whole install" {
+  early_output = fix(4, Op.nop.encode() + Op.output.encode(1) + Op.nop.encode())
+  var machine = Machine(valve())
+  machine.add([early_output], [cap])
+  expect run_on(edit machine, [60]).outputs == [120]
+
+  machine = patched([], [cap])
+  machine.install(Plan.with_insertions(valve(), [early_output], [cap]))
+  expect run_on(edit machine, [60]).outputs == [120]
 }

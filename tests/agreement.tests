@@ -245,12 +245,13 @@ test "random insertions give the plain image or its refusal, and the chip runs t
   _ = insert_at_random(seed, edit tally)
 }
 
-test "those random insertions reach diverted code, and every flaw but the image's size" {
+test "those random insertions reach diverted code, and every flaw but the image's size and an addition's own" {
   var tally = Tally {}, flaws = Set<InsertionFlaw>()
   for seed in 0..500 {
     if insert_at_random(seed, edit tally) is some(flaw) { flaws.add(flaw) }
   }
 
   expect tally.installed > 100 and tally.added_cycles > 1000
-  expect InsertionFlaw.all.filter(flaw => not flaws.has(flaw)) == [:image_too_large]
+  expect InsertionFlaw.all.filter(flaw => not flaws.has(flaw))
+    == [:image_too_large, :correction_runs_in]
 }

@@ -165,6 +165,21 @@ fn Patched.plus(self, corrections: [Correction], insertions: [Insertion]) -> Pat
   next
 }
 
+// Returns the position of the lowest insertion whose word is changed by a correction from before
+// it.
+fn Patched.lowest_run_into(self, corrections: [Correction]) -> Int? {
+  words = @plus([], []).words
+  for address in 0..size + 1 {
+    from_before = corrections.filter(one => one.address < address)
+    if words_given(from_before, address).any(word => word != words[address])
+        and @insertions.find_where(one => one.address == address) is some(position) {
+      return position
+    }
+  }
+
+  none
+}
+
 fn words_fetched(plan: Plan) -> List<u16> {
   var words = rom + List.filled(plan.image_size - rom.size, u16(0xffff))
   for register in plan.registers {
@@ -179,7 +194,7 @@ fn words_fetched(plan: Plan) -> List<u16> {
   words
 }
 
-type Outcome = added | overruled | forced | conflict | bad_insertion | too_large | torn
+type Outcome = added | overruled | forced | conflict | runs_in | bad_insertion | too_large | torn
 
 fn add_at_random(seed: Int) -> List<Outcome> {
   var rng = random.new(seed), outcomes = List<Outcome>()
@@ -210,6 +225,10 @@ fn add_at_random(seed: Int) -> List<Outcome> {
       expect machine.add(corrections, insertions, force) fails BadCorrection.conflict(at)
         and words_given(corrections, at).size > 1
       :conflict
+    } else if installed.lowest_run_into(corrections) is some(position) {
+      expect machine.add(corrections, insertions, force) fails BadInsertion(bad)
+        and bad == BadInsertion { position: insertions.size + position, flaw: :correction_runs_in }
+      :runs_in
     } else if not image.faults.is_empty() {
       expect machine.add(corrections, insertions, force) fails BadInsertion(bad)
         and bad == image.faults[0]
