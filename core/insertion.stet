@@ -56,6 +56,7 @@ pub fn insert(image: [u16], insertions: [Insertion]) -> Layout fails BadInsertio
   claim never panics
   claim terminates
   claim if succeeds { is_laid_out(image, insertions, result.words, result.detours) }
+  claim if succeeds { is_code_in_order(result.detours) }
   claim if insertions.is_empty() {
     succeeds and result.words == image and result.detours.is_empty()
   }
@@ -117,13 +118,73 @@ fn lay_out(image: [u16], insertions: [Insertion]) -> Layout fails BadInsertion {
   claim never panics
   claim terminates
   claim if succeeds { is_laid_out(image, insertions, result.words, result.detours) }
+  claim if succeeds { is_code_in_order(result.detours) }
   claim if succeeds { are_sound(image, insertions) }
   claim if fails BadInsertion(bad) {
     has_flaw(image, insertions, bad.position, bad.flaw) and bad.jump_at is none
   }
 
-  var words = copy image, detours = List<Detour>()
   order = positions_by_address(insertions)
+  check(image, insertions, order)
+  place(image, insertions, order)
+}
+
+// Fails with the first flaw by address, other than a jump to a second moved instruction.
+fn check(image: [u16], insertions: [Insertion], by_address: [Int]) fails BadInsertion {
+  require image.size <= address_count
+  proved require is_address_order(insertions, by_address)
+  claim if succeeds { are_sound(image, insertions) }
+  claim if fails BadInsertion(bad) {
+    has_flaw(image, insertions, bad.position, bad.flaw) and bad.jump_at is none
+  }
+
+  var size = image.size, last_moved_end = 0
+  proof order_is_ignored(image, insertions, by_address)
+  for done, position in by_address {
+    invariant size == image.size + added_by(image, insertions, by_address[..done])
+    invariant 0 <= size <= address_count
+    invariant last_moved_end
+      == if done == 0 {
+        0
+      } else {
+        moved_end_of(image, insertions[by_address[done - 1]].address)
+      }
+
+    invariant every j in 0..done { is_sound_alone(image, insertions[by_address[j]]) }
+    invariant every j in 0..done {
+      moved_end_of(image, insertions[by_address[j]].address) <= last_moved_end
+    }
+
+    invariant every j in 0..done {
+      every i in 0..j {
+        moved_end_of(image, insertions[by_address[i]].address) <= insertions[by_address[j]].address
+      }
+    }
+
+    insertion = insertions[position]
+    if insertion.address < last_moved_end { fail BadInsertion { position, flaw: :overlap } }
+
+    (moved_end, code) = insertion.detour_from(image, size) catch flaw {
+      fail BadInsertion { position, flaw }
+    }
+
+    size += code.size
+    last_moved_end = moved_end
+  }
+
+  prove size == image.size + insertions.sum(one => added_size(image, one))
+  prove every insertion in insertions { is_sound_alone(image, insertion) }
+  prove every position in 0..insertions.size { not has_flaw(image, insertions, position, :overlap) }
+}
+
+// Adds the insertions' code to the image, in this order of their positions.
+fn place(image: [u16], insertions: [Insertion], order: [Int]) -> Layout {
+  require image.size <= address_count
+  proved require are_sound(image, insertions), is_order_of(insertions, order)
+  claim is_laid_out(image, insertions, result.words, result.detours)
+  claim follow_order(result.detours, order)
+
+  var words = copy image, detours = List<Detour>()
   proof order_is_ignored(image, insertions, order)
   for done, position in order {
     invariant detours.size == done and every i, detour in detours { detour.position == order[i] }
@@ -131,41 +192,30 @@ fn lay_out(image: [u16], insertions: [Insertion]) -> Layout fails BadInsertion {
     invariant are_in_sequence(detours, image.size, words.size)
     invariant every detour in detours { is_in_place(image, insertions, detour, words) }
     invariant keeps_the_rest(image, detours, words)
-    invariant every detour in detours { is_sound_alone(image, insertions[detour.position]) }
 
     insertion = insertions[position]
     address = insertion.address
-    if detours.last() is some(earlier) and address < earlier.moved_end {
-      fail BadInsertion { position, flaw: :overlap }
-    }
-
+    prove words.size + added_size(image, insertion)
+      == image.size + added_by(image, insertions, order[..done + 1])
     (moved_end, code) = insertion.detour_from(image, words.size) catch flaw {
-      fail BadInsertion { position, flaw }
+      panic("an insertion was checked, but {flaw.description}")
     }
 
+    prove every detour in detours { detour.moved_end <= address or moved_end <= detour.address }
     added_at = words.size
     words[address..address + 2].copy_from(Op.jump.encode(n: u16(added_at)))
     words.extend(code)
     detours.push(Detour { position, address, moved_end, added_at, added_end: words.size })
   }
 
-  prove is_laid_out(image, insertions, words, detours)
-  prove words.size == image.size + insertions.sum(one => added_size(image, one))
-  prove every insertion in insertions { is_sound_alone(image, insertion) }
-  proof none_overlap(image, insertions, words, detours)
+  spec placed = detours
+  detours.sort_by(detour => detour.address)
+  proof sorting_keeps_layout(image, insertions, order, words, placed, detours)
   Layout { words, detours }
 }
 
 fn positions_by_address(insertions: [Insertion]) -> List<Int> {
-  claim is_permutation(result, range_list(0, insertions.size))
-  claim result.size == insertions.size
-    and every position in result { 0 <= position < insertions.size }
-  claim every position in 0..insertions.size { result.has(position) }
-  claim every j in 0..result.size {
-    every i in 0..j {
-      result[i] != result[j] and insertions[result[i]].address <= insertions[result[j]].address
-    }
-  }
+  claim is_address_order(insertions, result)
 
   positions = List.filled_by(insertions.size, position => position)
   positions.sorted_by(position => insertions[position].address)

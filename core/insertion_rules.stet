@@ -4,6 +4,7 @@
 part of insertion
 
 // Whether `words` is the image with just these insertions, and the detours say where each went.
+// Their added code may be in any order.
 pub spec fn is_laid_out(
   image: [u16],
   insertions: [Insertion],
@@ -11,10 +12,10 @@ pub spec fn is_laid_out(
   detours: [Detour],
 ) -> Bool {
   detours.size == insertions.size
-    and (every position in 0..insertions.size {
-      any detour in detours { detour.position == position }
-    })
-    and are_in_sequence(detours, image.size, words.size)
+    and are_detours_of(insertions, detours)
+    and are_packed(detours, image.size)
+    and is_boundary(detours, image.size, words.size)
+    and image.size <= words.size <= 65_536
     and (every detour in detours { is_in_place(image, insertions, detour, words) })
     and keeps_the_rest(image, detours, words)
 }
@@ -27,19 +28,31 @@ pub spec fn are_detours_of(insertions: [Insertion], detours: [Detour]) -> Bool {
     and every j, detour in detours {
       insertions.get(detour.position) is some(insertion)
         and detour.address == insertion.address
-        and every i in 0..j { detours[i].address < detour.address }
+        and every i in 0..j { detours[i].address < detours[i].moved_end <= detour.address }
     }
 }
 
-// They're in order of address, and their added code fills all from the old end to the new one.
-spec fn are_in_sequence(detours: [Detour], old_size: Int, new_size: Int) -> Bool {
-  old_size <= new_size <= 65_536
-    and new_size
-      == (if detours.is_empty() { old_size } else { detours[detours.size - 1].added_end })
-    and every j, detour in detours {
-      detour.added_at == (if j == 0 { old_size } else { detours[j - 1].added_end })
-        and every i in 0..j { detours[i].moved_end <= detour.address }
+// Whether their added code runs on from the old end, with no gap and no word used twice.
+pub spec fn are_packed(detours: [Detour], old_size: Int) -> Bool {
+  every one in detours {
+    old_size <= one.added_at < one.added_end <= 65_536
+      and is_boundary(detours, old_size, one.added_at)
+      and every other in detours {
+        one == other or one.added_end <= other.added_at or other.added_end <= one.added_at
+      }
+  }
+}
+
+spec fn is_boundary(detours: [Detour], old_size: Int, address: Int) -> Bool {
+  address == old_size or any detour in detours { detour.added_end == address }
+}
+
+spec fn is_code_in_order(detours: [Detour]) -> Bool {
+  every one in detours {
+    every other in detours {
+      if one.address < other.address { one.added_end <= other.added_at }
     }
+  }
 }
 
 spec fn is_in_place(image: [u16], insertions: [Insertion], detour: Detour, words: [u16]) -> Bool {
