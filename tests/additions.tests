@@ -4,6 +4,7 @@ import patchrom {
   BadCorrection, BadInsertion, Correction, Diversion, DoesNotFit, Firmware, Hardware, Insertion,
   InsertionFlaw, Machine, Op, PatchRegister, Plan, Report, Substitution, assemble,
 }
+import ./plain_image { words_fetched }
 
 // Sends twice each reading.
 fn valve() -> Firmware {
@@ -264,9 +265,8 @@ test "whether a correction runs into an insertion is judged for each by itself" 
 
 test "the word at an insertion is compared with the one that the installed corrections give" {
   var machine = patched([fix(6, Op.output.encode(2))], [cap])
-  original = Op.output.encode(1)[0]
-  jump = Op.jump.encode()[0]
-  expect refusal(edit machine, [fix(5, [7, each(original, jump)])]) == (0, :correction_runs_in)
+  word = each(valve().words[6], words_fetched(machine.plan)[6])
+  expect refusal(edit machine, [fix(5, [7, word])]) == (0, :correction_runs_in)
   expect machine.add([fix(5, [7] + Op.output.encode(2))]) succeeds
 }
 
@@ -288,4 +288,93 @@ test "a correction isn't checked against a new insertion, or in a whole install"
   machine = patched([], [cap])
   machine.install(Plan.with_insertions(valve(), [early_output], [cap]))
   expect run_on(edit machine, [60]).outputs == [120]
+}
+
+fn jump(to: u16) -> List<u16> { Op.jump.encode(n: to) }
+
+// Where each insertion's added code starts, in order of the insertions' addresses.
+fn starts(plan: Plan) -> List<Int> { plan.detours.map(detour => detour.added_at) }
+
+test "a fix that keeps the address of its table in a register outlasts an addition" {
+  firmware = Firmware(assemble([
+    Op.set.encode(5),          // 0
+    Op.set.encode(6),          // 2
+    Op.input.encode(1),        // 4
+    Op.set.encode(2, n: 2),    // 5
+    Op.multiply.encode(1, 2),  // 7
+    Op.output.encode(1),       // 8
+    jump(4),                   // 9
+  ]))
+
+  with_table = Insertion {
+    address: 2,
+    words: Op.set.encode(4, n: 4) + jump(5) + [7],
+    local: [1, 3],
+  }
+
+  var machine = Machine(firmware)
+  machine.install(Plan.with_insertions(firmware, [fix(5, Op.read_rom.encode(2, 4))], [with_table]))
+  expect run_on(edit machine, [10]).outputs == [70]
+
+  machine.add([], [nop_at(0)])
+  expect run_on(edit machine, [10]).outputs == [70]
+  words = words_fetched(machine.plan)
+  expect words.size == 25 and words[..4] == jump(20) + jump(11)
+}
+
+test "a plan keeps its layout in another chip and through later additions, unlike one made whole" {
+  reads_table = fix(1, Op.read_rom.encode(2, 0, n: 11))
+  with_table = Insertion { address: 6, words: jump(3) + [7], local: [1] }
+  var machine = patched([reads_table], [with_table])
+  machine.add([], [nop_at(4)])
+  expect run_on(edit machine, [10]).outputs == [70] and starts(machine.plan) == [17, 9]
+
+  var second = Machine(valve())
+  second.install(machine.plan)
+  second.add([], [nop_at(1)])
+  second.add([])
+  expect run_on(edit second, [10]).outputs == [70] and starts(second.plan) == [22, 17, 9]
+
+  expect starts(Plan.with_insertions(valve(), [reads_table], [with_table, nop_at(4)])) == [9, 14]
+}
+
+test "new insertions follow the installed code in order of address" {
+  var machine = patched([], [cap])
+  machine.add([], [nop_at(4), echo])
+  expect starts(machine.plan) == [19, 24, 9]
+}
+
+test "an insertion can be added while the machine is in added code" {
+  var machine = patched([], [cap])
+  machine.feed([60])
+  _ = machine.run(5)
+  expect machine.pc() == 9
+  machine.add([], [echo])
+  expect starts(machine.plan) == [19, 9] and machine.run(99).outputs == [100]
+  expect run_on(edit machine, [10]).outputs == [10, 20]
+}
+
+test "a return address in added code outlasts an addition" {
+  firmware = Firmware(assemble([valve().words, Op.input.encode(3), Op.jump_to.encode(15)]))
+  asks_for_limit = Insertion { ..cap, words: Op.call.encode(15, n: 9) + cap.words[2..] }
+  var machine = Machine(firmware)
+  machine.install(Plan.with_insertions(firmware, [], [asks_for_limit]))
+  expect run_on(edit machine, [60]).outputs.is_empty()
+  machine.add([], [echo])
+  expect run_on(edit machine, [100]).outputs == [100]
+}
+
+// A moved `here` takes two words, so this makes the echo's added code longer.
+const lengthens_echo = Correction { address: 1, words: Op.here.encode(2) + Op.nop.encode() }
+
+test "installed code may change length only if no other installed code follows it" {
+  var machine = patched([], [cap, echo])
+  before = copy machine
+  expect refusal(edit machine, [lengthens_echo], [], each(false, true)) is some((1, _))
+  expect machine == before and run_on(edit machine, [10]).outputs == [10, 20]
+
+  machine = patched([], [cap])
+  machine.add([], [echo])
+  machine.add([lengthens_echo])
+  expect machine.plan.image_size == 25 and run_on(edit machine, [10]).outputs == [10, 10]
 }

@@ -6,7 +6,7 @@ import patchrom {
   Refusal, assemble,
 }
 import random { Rng }
-import ./plain_image { Placed, plain_image }
+import ./plain_image { Placed, plain_image, words_fetched }
 
 // The firmware is a loop of this many nops, so pc visits every address that a correction can have.
 const size = 10
@@ -178,20 +178,6 @@ fn Patched.lowest_run_into(self, corrections: [Correction]) -> Int? {
   }
 
   none
-}
-
-fn words_fetched(plan: Plan) -> List<u16> {
-  var words = rom + List.filled(plan.image_size - rom.size, u16(0xffff))
-  for register in plan.registers {
-    match register {
-      :substitute(one) => words[one.address] = one.word
-      :divert(range) => {
-        for i in 0..range.size { words[range.address + i] = plan.spare[range.spare_at + i] }
-      }
-    }
-  }
-
-  words
 }
 
 type Outcome = added | overruled | forced | conflict | runs_in | bad_insertion | too_large | torn

@@ -1,7 +1,7 @@
 // A slow and obvious reading of how insertions make an image. It has its own opcodes, works in
 // Ints, and calls none of the package's functions.
 
-import patchrom { BadInsertion, Insertion, InsertionFlaw }
+import patchrom { BadInsertion, Insertion, InsertionFlaw, Plan }
 
 // The addresses that one insertion moved, and those of its added code.
 pub data Placed { moved: List<Int>, added: List<Int> }
@@ -79,4 +79,20 @@ fn PlainImage.add(edit self, rom: [u16], insertion: Insertion) fails InsertionFl
   (@words[address], @words[address + 1]) = (0x1500, u16(start))
   @words.extend(added.map(word => u16(word)))
   @places.push(Placed { moved: addresses(address, at), added: addresses(start, @words.size) })
+}
+
+// The image that a chip with this plan reads.
+pub fn words_fetched(plan: Plan) -> List<u16> {
+  rom = plan.firmware.words
+  var words = rom + List.filled(plan.image_size - rom.size, u16(0xffff))
+  for register in plan.registers {
+    match register {
+      :substitute(one) => words[one.address] = one.word
+      :divert(range) => {
+        for i in 0..range.size { words[range.address + i] = plan.spare[range.spare_at + i] }
+      }
+    }
+  }
+
+  words
 }
