@@ -112,6 +112,15 @@ pub fn Machine.add(
       and rom_of(self) == earlier.corrected_with_insertions(corrections, all_insertions).words
   }
 
+  // Even if it's forced, the chip reads each installed insertion's jump and own words as before.
+  claim if succeeds {
+    every detour in old @plan.detours {
+      own_end = detour.added_at + (old @plan).insertions[detour.position].words.size
+      reads_the_same(rom_of(old self), rom_of(self), detour.address, detour.address + 1)
+        and reads_the_same(rom_of(old self), rom_of(self), detour.added_at, own_end - 1)
+    }
+  }
+
   // Even if it's forced, no new correction runs into an installed insertion and changes the word
   // there.
   claim if succeeds {
