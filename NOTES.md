@@ -1,7 +1,12 @@
 # Notes
 
 ## Open questions
-None.
+1. If an addition would make the image too long, which insertion is named? The ticket keeps other answers
+   as before, so it's still the one that would pass the end if all of the code went in order of address.
+   That may be an installed one, though it's the new code that has no room.
+2. A change of length is reported after a jump to a second moved instruction, but such an addition has no
+   finished image in which to look for one. I took the image that it would have if the installed code kept
+   its order and shifted to fit, so that's what `jump_at` counts in.
 
 ## Rules that must always hold
 1. Patched firmware computes just what the corrected image would, and sees the same addresses. Only
@@ -10,19 +15,22 @@ None.
 2. A plan never needs more comparators or spare memory than the chip has, or a longer diversion.
 3. A patch set takes effect all at once, between two instructions. If it's refused, nothing changes.
 4. Valid corrections and insertions that can be made to fit are never turned away, and no spare memory
-   is wasted on them. That's among plans whose diversions neither share spare words nor wrap round.
+   is wasted on them, in any layout. That's among plans for that layout whose diversions neither share
+   spare words nor wrap round.
 5. A plan never goes into a chip that has different firmware.
 6. The outputs, spare memory and added cycles that I'm told of are exact, however often I pause.
 7. Unless I force it, no install or addition changes a correction or an insertion that the machine is
    partway through, or changes or removes added code that the machine is in. An install that fits the
    chip and its firmware is refused for nothing else. Forcing skips no other check.
 8. An encoded instruction never carries a register that it doesn't use, other than 0.
-9. Inserted code runs whenever its address is reached, and moved code sees its original addresses.
-   Within the limits that README.md gives, inserting only `nop`s changes nothing that the firmware sends
-   or leaves in registers or RAM.
+9. In any layout, inserted code runs whenever its address is reached, and moved code sees its original
+   addresses. Within the limits that README.md gives, inserting only `nop`s changes nothing that the
+   firmware sends or leaves in registers or RAM.
 10. An addition loses no earlier fix, except for the words that it overrules.
 11. A refused addition changes nothing.
 12. No added correction runs into an installed insertion's address and changes the word there.
+13. An addition, even a forced one, never changes where an installed insertion's own words are, or what
+    they are.
 
 ## Other rules
 - Corrections may come in any order, and may overlap where they agree. If two disagree, or one goes
@@ -37,7 +45,8 @@ None.
   the later by address and then by position. So if a new insertion overlaps an installed one, the installed
   one is named, unless the new one's address is higher.
 - A second moved instruction that's `here` ranks as an illegal one does, even if nothing goes back to it.
-- A jump to a second moved instruction is reported only if nothing else is wrong.
+- A jump to a second moved instruction is reported only if nothing else is wrong, other than a change of
+  length. Its `jump_at` is the lowest pair that leads to the named insertion, even if another's is lower.
 - In a finished image of just 65,536 words, the last word and word 0 aren't adjacent when looking for a
   jump to a second moved instruction.
 - The planner saves spare memory rather than time. To save one spare word, it will divert a busy loop.

@@ -159,7 +159,11 @@ fn main() {
 - Where a new correction and an installed one disagree, the new word wins. Every other corrected word
   stays, and so does every installed insertion. Two new corrections that disagree are refused, and so is
   a new insertion that would move the same word as an installed one.
-- Corrections still apply first, so a new one that covers a moved word changes the moved instruction.
+- Each installed insertion's added code starts where it did, so an address in its own words stays good.
+  The new insertions' code follows, in order of address.
+- Corrections still apply first, so a new one that covers a moved word changes the moved instruction. If
+  that would change the length of the added code, and other installed code follows it, it's a `BadInsertion`
+  with the flaw `:resized`. That comes after any other, and names the first such insertion by address.
 - A new correction that starts before an installed insertion's address, and changes the word there, may
   shift the instructions around it. So that's a `BadInsertion` with the flaw `:correction_runs_in`, which
   comes before any other, and names the first such insertion by address. Each correction counts by itself,
@@ -169,9 +173,13 @@ fn main() {
 - `machine.plan` is then an ordinary plan. Its `corrections` and `insertions` have the new ones first,
   and then the installed ones, and a refusal's positions count the same way. An installed correction
   keeps its address and length, with the new words in place of any that were overruled.
+- That plan keeps its layout, in another chip and through later additions. But a plan that's made whole has
+  its code in order of address, even if it's made from the same lists, so **installing one can still move
+  added code**. `corrected_with_insertions` gives that whole image too, so look in the machine's
+  `plan.detours` to see where its code is.
 - The plan goes in as any other does, so the check below applies, with its limits. Bad corrections are
-  reported first, then bad insertions, too little hardware, and `:inside_correction`. A refused addition
-  changes nothing.
+  reported first, then bad insertions, too little hardware, and `:inside_correction`. Forcing skips only the
+  last. A refused addition changes nothing.
 
 An earlier fix can keep all of its words and still stop working. The top of "What's proved" says how.
 
@@ -186,8 +194,8 @@ correction.
 An insertion counts as a correction of its moved words. Any correction that covers a word which its
 plan moved also takes in that insertion's added code. If pc is anywhere there, even at its first word,
 it's partway through the correction, and a change there changes the correction. A word that appears or
-disappears is changed. Adding, removing or resizing one insertion moves the added code of those at
-higher addresses, so that changes them too.
+disappears is changed. So is added code that moves, as it does if a plan that's made whole has one
+insertion more or fewer at a lower address, or resizes one there.
 
 If it's refused, don't just step until it's accepted, since the check has limits. Run on to an address
 that you know is safe, such as the top of the main loop, and try again there:
@@ -235,7 +243,7 @@ no patches. `stet prove --list-claims` lists them all.
 
 For an install or an addition, it's proved which words the chip reads afterward. It isn't proved that
 your fixes still do their job, and in these cases one can stop working with no refusal:
-- An insertion at a lower address moves a fix's added code. Its local words follow, but an address in that
+- Installing a plan that's made whole moves a fix's added code. Its local words follow, but an address in that
   code goes stale if it's in a register, in RAM or written into another word of yours. That can happen
   even while the machine waits for input.
 - A new correction shifts the instructions around an installed insertion. The insertion keeps its address,
@@ -289,12 +297,14 @@ your fixes still do their job, and in these cases one can stop working with no r
 - An addition keeps every installed insertion, and every corrected word that it doesn't overrule. The chip
   then reads the firmware with the installed corrections, the new ones over those, and then all of the
   insertions. The plan's lists are as "Adding a fix" describes them.
-- Its plan is the one that `Plan.with_insertions` makes of those lists for this chip, so all that's proved
-  of plans holds for it.
+- Forced or not, it leaves each installed insertion's `jump` and own words where they were, and as they were.
+  The new insertions' code follows the installed code, with no gap and in order of address.
+- Apart from that order, all that's proved of insertions and plans holds for its plan too. So in any layout,
+  inserted code is reached, moved code does what it did, and the plan takes the least spare memory.
 - Forced or not, no added correction starts before an installed insertion and changes the word there.
 - It's refused exactly when the new corrections are bad by themselves, one runs into an insertion in that
-  way, those lists get no plan, or an install of that plan would be refused, and it gives the first of those
-  reasons.
+  way, an insertion has a flaw or is `:resized`, the image doesn't fit the hardware, or an install of the
+  plan would be refused, and it gives the first of those reasons.
 - A refused addition changes nothing. No addition touches the program counter, registers, RAM or queued
   inputs.
 
@@ -318,7 +328,7 @@ your fixes still do their job, and in these cases one can stop working with no r
 - That inserting only `nop`s changes nothing over a whole run of a new machine, within the limits in
   "Inserting code". The proofs cover the way into added code and the way out, and random firmware is run
   with and without insertions, side by side.
-- Which insertion is named, when several are at fault or the image is too long.
+- Which insertion and flaw are named, when there are several or the image is too long.
 - That `Op.encode` accepts every register that an instruction does use, and panics for the others.
 - The words of each refusal's message, and of a patch register's.
 - That `Machine`, `Plan`, `patchrom.run` and their twins use the default `Hardware` when they're given

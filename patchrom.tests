@@ -54,6 +54,7 @@ test "a bad insertion's message says which and why" {
     "the insertion at index 2 would make the image longer than 65536 words",
     "the insertion at index 2 would move two instructions, and the second is a here",
     "the insertion at index 2 is installed at a word that a new correction would run into and change",
+    "the insertion at index 2 would change length, and other installed code follows its own",
   ]
 }
 

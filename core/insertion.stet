@@ -25,6 +25,7 @@ pub table Flaw        | description: Str {
   image_too_large     | "would make the image longer than 65536 words"
   second_is_here      | "would move two instructions, and the second is a here"
   correction_runs_in  | "is installed at a word that a new correction would run into and change"
+  resized             | "would change length, and other installed code follows its own"
 }
 
 BadInsertion is Shown {
@@ -37,6 +38,8 @@ BadInsertion is Shown {
 
 // Where the insertion at a position in the list went. Each end is the address after the last word.
 pub data Detour { position: Size, address: u16, moved_end: Size, added_at: Size, added_end: Size }
+
+fn Detour.code_size(self) -> Int { @added_end - @added_at }
 
 // Whether it moved any of the words from `start` up to `end`.
 internal fn Detour.moved_any(self, start: Int, end: Int) -> Bool {
@@ -51,12 +54,18 @@ internal spec fn Detour.is_in_bounds(self, old_size: Int, new_size: Int) -> Bool
 pub data Layout { words: List<u16>, detours: List<Detour> }
 
 // Adds the insertions, which may come in any order, to an image that has had its corrections.
-pub fn insert(image: [u16], insertions: [Insertion]) -> Layout fails BadInsertion {
+// `installed` has the detours of any that are already in a chip. Their added code starts where it
+// did, since the firmware may be holding an address in it, and the others' follows.
+pub fn insert(image: [u16], insertions: [Insertion], installed: [Detour] = []) -> Layout
+    fails BadInsertion {
   require image.size <= address_count
+  proved require are_installed(installed, insertions, image.size)
   claim never panics
   claim terminates
   claim if succeeds { is_laid_out(image, insertions, result.words, result.detours) }
-  claim if succeeds { is_code_in_order(result.detours) }
+  claim if succeeds { is_code_in_order(result.detours, installed) }
+  claim if succeeds { has_own_words(insertions, result.detours, result.words) }
+  claim if succeeds { start_as_installed(result.detours, installed) }
   claim if insertions.is_empty() {
     succeeds and result.words == image and result.detours.is_empty()
   }
@@ -65,21 +74,26 @@ pub fn insert(image: [u16], insertions: [Insertion]) -> Layout fails BadInsertio
   claim if succeeds {
     are_sound(image, insertions) and every insertion in insertions {
       not jumps_to_second(image, insertion.address, result.words)
+        and not is_resized(image, insertion, installed)
     }
   }
 
   claim if fails BadInsertion(bad) {
     if bad.flaw == :jump_to_second {
       insertions.get(bad.position) is some(insertion)
-        and lay_out(image, insertions) returns finished
+        and lay_out(image, insertions, installed) returns finished
         and jumps_to_second(image, insertion.address, finished.words)
         and is_first_jump(finished.words, bad.jump_at, insertion.address + 1)
+    } else if bad.flaw == :resized {
+      insertions.get(bad.position) is some(insertion)
+        and is_resized(image, insertion, installed)
+        and bad.jump_at is none
     } else {
       has_flaw(image, insertions, bad.position, bad.flaw) and bad.jump_at is none
     }
   }
 
-  layout = lay_out(image, insertions)
+  layout = lay_out(image, insertions, installed)
   if insertions.is_empty() { return layout }
 
   // A second moved instruction has been overwritten by the jump's operand, so nothing may go there.
@@ -91,7 +105,29 @@ pub fn insert(image: [u16], insertions: [Insertion]) -> Layout fails BadInsertio
     }
   }
 
+  // A change of length would move the installed code that follows, so only the last may have one.
+  last_start = installed.map(earlier => earlier.added_at).max() else 0
+  for detour in layout.detours {
+    if detour_at(installed, detour.address) is some(earlier)
+        and earlier.added_at < last_start
+        and earlier.code_size() != detour.code_size() {
+      fail BadInsertion { position: detour.position, flaw: :resized }
+    }
+  }
+
+  proof installed_code_stays(image.size, installed, layout.detours, address_count)
   layout
+}
+
+fn detour_at(detours: [Detour], address: u16) -> Detour? {
+  proved require are_by_address(detours)
+  claim if result is some(found) { detours.has(found) and found.address == address }
+  claim every detour in detours {
+    if detour.address == address { result == detour }
+  }
+
+  found = try detours.get(detours.partition_point(detour => detour.address < address))
+  if found.address == address { found } else { none }
 }
 
 // Returns where the first jump, call or branch to each of these words is. Code can't be told from
@@ -112,24 +148,42 @@ fn first_jumps(words: [u16]) -> List<u16?> {
   jumps
 }
 
-// Finishes the image, and finds every flaw but a jump to a second moved instruction.
-fn lay_out(image: [u16], insertions: [Insertion]) -> Layout fails BadInsertion {
+// Finishes the image, and finds every flaw that it doesn't take a finished image to see.
+fn lay_out(image: [u16], insertions: [Insertion], installed: [Detour]) -> Layout
+    fails BadInsertion {
   require image.size <= address_count
+  proved require are_installed(installed, insertions, image.size)
   claim never panics
   claim terminates
   claim if succeeds { is_laid_out(image, insertions, result.words, result.detours) }
-  claim if succeeds { is_code_in_order(result.detours) }
+  claim if succeeds { is_code_in_order(result.detours, installed) }
   claim if succeeds { are_sound(image, insertions) }
   claim if fails BadInsertion(bad) {
     has_flaw(image, insertions, bad.position, bad.flaw) and bad.jump_at is none
   }
 
-  order = positions_by_address(insertions)
-  check(image, insertions, order)
-  place(image, insertions, order)
+  by_address = positions_by_address(insertions)
+  check(image, insertions, by_address)
+  order = by_address.sorted_by(position => rank(insertions[position].address, installed))
+  prove every j in 0..order.size {
+    every i in 0..j {
+      rank(insertions[order[i]].address, installed) <= rank(insertions[order[j]].address, installed)
+    }
+  }
+
+  layout = place(image, insertions, order)
+  proof ranks_give_order(image, insertions, installed, order, layout.detours)
+  layout
 }
 
-// Fails with the first flaw by address, other than a jump to a second moved instruction.
+// Added code goes in order of this: the installed code as it was, and then the rest by address.
+fn rank(address: u16, installed: [Detour]) -> Int {
+  proved require are_by_address(installed)
+
+  detour_at(installed, address)?.added_at else (address_count + address)
+}
+
+// Fails with the first flaw, by address, of those that `lay_out` finds.
 fn check(image: [u16], insertions: [Insertion], by_address: [Int]) fails BadInsertion {
   require image.size <= address_count
   proved require is_address_order(insertions, by_address)

@@ -25,11 +25,23 @@ pub spec fn are_detours_of(insertions: [Insertion], detours: [Detour]) -> Bool {
   (every position in 0..insertions.size {
     any detour in detours { detour.position == position }
   })
-    and every j, detour in detours {
-      insertions.get(detour.position) is some(insertion)
-        and detour.address == insertion.address
-        and every i in 0..j { detours[i].address < detours[i].moved_end <= detour.address }
-    }
+    and (every detour in detours {
+      insertions.get(detour.position) is some(insertion) and detour.address == insertion.address
+    })
+    and are_by_address(detours)
+}
+
+spec fn are_by_address(detours: [Detour]) -> Bool {
+  every j, detour in detours {
+    every i in 0..j { detours[i].address < detours[i].moved_end <= detour.address }
+  }
+}
+
+// Whether these could be the detours of a plan that has some of the insertions.
+spec fn are_installed(installed: [Detour], insertions: [Insertion], old_size: Int) -> Bool {
+  are_by_address(installed) and are_packed(installed, old_size) and every earlier in installed {
+    any one in insertions { one.address == earlier.address }
+  }
 }
 
 // Whether their added code runs on from the old end, with no gap and no word used twice.
@@ -47,10 +59,56 @@ spec fn is_boundary(detours: [Detour], old_size: Int, address: Int) -> Bool {
   address == old_size or any detour in detours { detour.added_end == address }
 }
 
-spec fn is_code_in_order(detours: [Detour]) -> Bool {
+spec fn is_code_in_order(detours: [Detour], installed: [Detour]) -> Bool {
   every one in detours {
     every other in detours {
-      if one.address < other.address { one.added_end <= other.added_at }
+      if comes_first(one.address, other.address, installed) { one.added_end <= other.added_at }
+    }
+  }
+}
+
+// Installed code keeps its order, and new code follows it in order of address.
+spec fn comes_first(address: Int, other: Int, installed: [Detour]) -> Bool {
+  if any later in installed { later.address == other } {
+    any earlier in installed {
+      earlier.address == address
+        and any later in installed { later.address == other and earlier.added_at < later.added_at }
+    }
+  } else {
+    address < other or any earlier in installed { earlier.address == address }
+  }
+}
+
+spec fn start_as_installed(detours: [Detour], installed: [Detour]) -> Bool {
+  every earlier in installed {
+    every detour in detours {
+      if detour.address == earlier.address { detour.added_at == earlier.added_at }
+    }
+  }
+}
+
+// Whether it's installed with added code of another length, and other installed code follows that.
+spec fn is_resized(image: [u16], insertion: Insertion, installed: [Detour]) -> Bool {
+  any earlier in installed {
+    earlier.address == insertion.address
+      and earlier.added_end - earlier.added_at != added_size(image, insertion)
+      and any other in installed { other.added_at > earlier.added_at }
+  }
+}
+
+// The word that an insertion has at this address, if that's in its jump or its own words. No
+// correction has any say in those.
+pub spec fn own_word(insertions: [Insertion], detour: Detour, address: Int) -> u16? {
+  insertion = try insertions.get(detour.position)
+  if address == detour.address { return 0x1500 }
+  if address == detour.address + 1 { return u16.wrap(detour.added_at) }
+  placed_words(insertion, detour.added_at).get(address - detour.added_at)
+}
+
+pub spec fn has_own_words(insertions: [Insertion], detours: [Detour], words: [u16]) -> Bool {
+  every detour in detours {
+    every address: Int {
+      if own_word(insertions, detour, address) is some(word) { words.get(address) == word }
     }
   }
 }
@@ -170,7 +228,7 @@ spec fn has_own_flaw(image: [u16], insertion: Insertion, flaw: Flaw) -> Bool {
     :second_is_here => moves_two(image, address) and op_in(image, address + 1) == :here
     :stray_mark => any mark in local { mark < 0 or mark >= words.size }
     :local_too_far => any mark in local { words.get(mark) is some(word) and word > words.size }
-    :jump_to_second | :overlap | :image_too_large | :correction_runs_in => false
+    :jump_to_second | :overlap | :image_too_large | :correction_runs_in | :resized => false
   }
 }
 

@@ -5,7 +5,7 @@ import ./firmware {
   BadCorrection, Correction, Firmware, are_valid, is_merged, keeps_whole, reads_the_same, run_into,
 }
 import ./grouping { DoesNotFit, Hardware }
-import ./insertion { BadInsertion, Insertion }
+import ./insertion { BadInsertion, Insertion, insert }
 import ./isa { RegisterNumber }
 import ./model { State }
 import ./plan { Plan }
@@ -87,9 +87,10 @@ pub fn Machine.install(edit self, take plan: Plan, force: Bool = false) fails Re
   @plan = plan
 }
 
-// Adds to the installed patches, and plans the whole afresh for this chip. Where a new correction
-// and an installed one disagree, the new word wins. The new corrections and insertions come first
-// in the plan's lists, and in a refusal's positions. The plan goes in by `install`, with its check.
+// Adds to the installed patches, and plans the whole afresh for this chip, with installed added
+// code left where it is. Where a new correction and an installed one disagree, the new word wins.
+// The new corrections and insertions come first in the plan's lists, and in a refusal's positions.
+// The plan goes in by `install`, with its check.
 pub fn Machine.add(
   edit self,
   corrections: [Correction],
@@ -109,7 +110,8 @@ pub fn Machine.add(
   claim if succeeds {
     is_merged(corrections, old @plan.corrections, @plan.corrections)
       and @plan.insertions == all_insertions
-      and rom_of(self) == earlier.corrected_with_insertions(corrections, all_insertions).words
+      and rom_of(self)
+        == insert(earlier.corrected(corrections).words, all_insertions, old @plan.detours).words
   }
 
   // Even if it's forced, the chip reads each installed insertion's jump and own words as before.
@@ -129,11 +131,10 @@ pub fn Machine.add(
     }
   }
 
-  // The plan is just what planning the whole would give, and is refused only as an install would
-  // be.
+  // It's refused only if it runs into an insertion, gets no plan, or fails the install's check.
   claim if rom.merge(corrections, old @plan.corrections) returns all_corrections
       and (old @plan).first_run_into(corrections) is none
-      and Plan.with_insertions(rom, all_corrections, all_insertions, @hardware) returns whole
+      and (old @plan).replanned(all_corrections, insertions, @hardware) returns whole
       and (force or is_safe_to_install(old self, whole)) {
     succeeds and @plan == whole
   } else {
@@ -147,19 +148,19 @@ pub fn Machine.add(
     if (old @plan).first_run_into(corrections) is some(position) {
       reason.flaw == :correction_runs_in and reason.position == insertions.size + position
     } else {
-      earlier.corrected_with_insertions(corrections, all_insertions) fails BadInsertion(reason)
+      insert(earlier.corrected(corrections).words, all_insertions, old @plan.detours) fails reason
     }
   }
 
   claim if fails DoesNotFit(reason) {
     all_corrections = rom.merge(corrections, old @plan.corrections)
-    Plan.with_insertions(rom, all_corrections, all_insertions, @hardware) fails DoesNotFit(reason)
+    (old @plan).replanned(all_corrections, insertions, @hardware) fails DoesNotFit(reason)
   }
 
   claim if fails Refusal(reason) {
     all_corrections = rom.merge(corrections, old @plan.corrections)
     reason == :inside_correction(@cpu.pc)
-      and Plan.with_insertions(rom, all_corrections, all_insertions, @hardware) succeeds
+      and (old @plan).replanned(all_corrections, insertions, @hardware) succeeds
   }
 
   merged = @plan.firmware.merge(corrections, @plan.corrections)
@@ -167,7 +168,7 @@ pub fn Machine.add(
     fail BadInsertion { position: insertions.size + position, flaw: :correction_runs_in }
   }
 
-  plan = Plan.with_insertions(@plan.firmware, merged, insertions + @plan.insertions, @hardware)
+  plan = @plan.replanned(merged, insertions, @hardware)
   @install(plan, force)
 }
 

@@ -4,7 +4,10 @@ import ./firmware {
   BadCorrection, Correction, Firmware, are_valid, is_corrected, keeps_whole, run_into,
 }
 import ./grouping { DiversionSize, DoesNotFit, Hardware, Span }
-import ./insertion { BadInsertion, Detour, Insertion, Layout, are_detours_of, insert }
+import ./insertion {
+  BadInsertion, Detour, Insertion, Layout, are_detours_of, are_packed, has_own_words, insert,
+  own_word,
+}
 import ./isa
 
 // A fetch from this address gets this word, and takes no longer.
@@ -29,7 +32,7 @@ PatchRegister is Shown {
 
 // A plan keeps the firmware that it was made for, since its diversions hold copies of that
 // firmware's words. It keeps the corrections and insertions as they were given, and where the
-// insertions went, since an install guards each one.
+// insertions went, since an install guards each one and an addition leaves them there.
 pub type Plan {
   pub readonly firmware: Firmware,
   pub readonly corrections: List<Correction>,
@@ -42,12 +45,21 @@ pub type Plan {
   claim @firmware.words.size <= @image_size <= isa.address_count
   claim are_valid(@corrections, @firmware.words.size)
   claim every detour in @detours { detour.is_in_bounds(@firmware.words.size, @image_size) }
-  claim are_detours_of(@insertions, @detours)
+  claim are_detours_of(@insertions, @detours) and are_packed(@detours, @firmware.words.size)
   claim every register in @registers { register.is_in_bounds(@image_size, @spare.size) }
 
   // The ROM has nothing past the firmware's end, so a register supplies each added word.
   claim every address in @firmware.words.size..@image_size {
     any register in @registers { register.matches(address) }
+  }
+
+  // Each insertion's jump and own words are served from where its detour says.
+  claim every detour in @detours {
+    every address: Int {
+      if own_word(@insertions, detour, address) is some(word) {
+        0 <= address < @image_size and @may_serve(@registers, address, word)
+      }
+    }
   }
 
   // The registers are in order of address, and no two match the same one.
@@ -158,6 +170,58 @@ pub fn Plan.with_insertions(
   lay_out(firmware, corrections, insertions, spans, image)
 }
 
+// Plans afresh, with these corrections in place of this plan's and these insertions as well as its
+// own, whose added code starts where it did.
+internal fn Plan.replanned(
+  self,
+  corrections: [Correction],
+  added: [Insertion],
+  hardware: Hardware,
+) -> Plan fails BadCorrection | BadInsertion | DoesNotFit {
+  spec corrected = @firmware.corrected(corrections).words
+  spec all = added + @insertions
+
+  claim never panics
+  claim terminates
+  claim if succeeds {
+    insert(corrected, all, @detours) returns image
+      and result.words_seen() == image.words
+      and result.detours == image.detours
+  }
+
+  claim if succeeds {
+    result.stays_within(hardware)
+      and result.firmware == @firmware
+      and result.corrections == corrections
+      and result.insertions == all
+  }
+
+  claim if succeeds { has_own_words(@insertions, @detours, result.words_seen()) }
+
+  // As for a plan that's made whole, no other choice of comparators would take less spare memory.
+  claim if are_valid(corrections, @firmware.words.size)
+      and insert(corrected, all, @detours) returns image {
+    every rival: List<Span> {
+      if covers_changes(rival, @firmware.words, image.words)
+          and grouping.have_room(rival, hardware) {
+        succeeds and result.spare.size <= grouping.spare_words_of(rival)
+      }
+    }
+  }
+
+  claim (fails BadCorrection) == not are_valid(corrections, @firmware.words.size)
+  claim if fails BadInsertion(reason) { insert(corrected, all, @detours) fails reason }
+  claim if fails DoesNotFit(reason) {
+    changed = differences(@firmware.words, insert(corrected, all, @detours).words)
+    grouping.is_shortfall(reason, changed, hardware)
+  }
+
+  insertions = added + @insertions
+  image = insert(@firmware.corrected(corrections).words, insertions, @detours)
+  spans = grouping.group(differences(@firmware.words, image.words), hardware)
+  lay_out(@firmware, corrections, insertions, spans, image)
+}
+
 // Returns the position of this plan's first insertion, by address, whose word would be changed by
 // an added correction that starts before it. That may shift the instructions around the insertion.
 internal fn Plan.first_run_into(self, added: [Correction]) -> Size? {
@@ -242,12 +306,14 @@ fn lay_out(
   }
 
   proved require are_detours_of(insertions, image.detours)
+  proved require are_packed(image.detours, firmware.words.size)
+  proved require has_own_words(insertions, image.detours, image.words)
   proved require grouping.are_in_order(spans)
   proved require every span in spans { span.last < image.words.size and span.size() <= 256 }
   proved require covers_changes(spans, firmware.words, image.words)
   claim result.firmware == firmware and result.corrections == corrections
   claim result.insertions == insertions and result.detours == image.detours
-  claim result.image_size == image.words.size
+  claim result.image_size == image.words.size and result.words_seen() == image.words
   claim result.registers.size == spans.size
   claim result.spare.size == grouping.spare_words_of(spans)
   claim every i, register in result.registers {
@@ -280,6 +346,7 @@ internal fn Plan.words_seen(self) -> List<u16> {
   claim never panics
   claim result.size == @image_size
   claim every address, word in result { @may_serve(@registers, address, word) }
+  claim has_own_words(@insertions, @detours, result)
 
   var words = copy @firmware.words
   words.grow_to(@image_size, 0)

@@ -215,10 +215,9 @@ test "a routine is still guarded as a whole after a word in its middle is overru
   expect machine.install(Plan.empty(valve())) fails :inside_correction(4)
 }
 
-test "an addition doesn't move or change added code that the machine is in" {
+test "an addition doesn't change added code that the machine is in" {
   var machine = patched([], [cap])
   start_reading(edit machine, 5)
-  expect machine.add([], [echo]) fails :inside_correction(9)
   expect machine.add([fix(6, Op.output.encode(2))]) fails :inside_correction(9)
   machine.add([fix(2, [3])])
   expect run_on(edit machine, [10]).outputs == [20, 30]
@@ -370,11 +369,67 @@ const lengthens_echo = Correction { address: 1, words: Op.here.encode(2) + Op.no
 test "installed code may change length only if no other installed code follows it" {
   var machine = patched([], [cap, echo])
   before = copy machine
-  expect refusal(edit machine, [lengthens_echo], [], each(false, true)) is some((1, _))
+  expect refusal(edit machine, [lengthens_echo], [], each(false, true)) == (1, :resized)
   expect machine == before and run_on(edit machine, [10]).outputs == [10, 20]
 
   machine = patched([], [cap])
   machine.add([], [echo])
   machine.add([lengthens_echo])
   expect machine.plan.image_size == 25 and run_on(edit machine, [10]).outputs == [10, 10]
+}
+
+test "new code doesn't stop the last installed code from changing length" {
+  var machine = patched([], [echo])
+  machine.add([lengthens_echo], [cap])
+  expect starts(machine.plan) == [9, 15]
+}
+
+test "of several changes of length, the first by address is named, even if they cancel out" {
+  var machine = patched([], [cap])
+  machine.add([], [echo, nop_at(4)])
+  shortens_cap = fix(7, Op.halt.encode())
+  expect refusal(edit machine, [shortens_cap]) == (2, :resized)
+  expect refusal(edit machine, [shortens_cap, lengthens_echo]) == (0, :resized)
+}
+
+test "a change of length is reported after any other bad insertion, and before the hardware" {
+  var machine = patched([], [echo, cap])
+  long = Insertion { address: 4, words: List.filled(1000, u16(0)) }
+  too_long = Insertion { address: 4, words: List.filled(65_536, u16(0)) }
+  expect refusal(edit machine, [lengthens_echo], [nop_at(9)]) == (0, :past_end)
+  expect refusal(edit machine, [lengthens_echo], [too_long]) == (0, :image_too_large)
+  expect refusal(edit machine, [lengthens_echo, fix(4, jump(7))]) == (1, :jump_to_second)
+  expect refusal(edit machine, [lengthens_echo], [long]) == (1, :resized)
+}
+
+fn nops_with(code: [u16], size: Size, insertion: Insertion) -> Machine {
+  firmware = Firmware(assemble([copy code, List.filled(size - code.size, Op.nop.encode()[0])]))
+  var machine = Machine(firmware)
+  machine.install(Plan.with_insertions(firmware, [], [insertion]))
+  machine
+}
+
+test "a jump to a second instruction is looked for in the layout that the addition gives" {
+  // If the code for address 0 starts at 0x1500 or soon after, that and word 2 read as `jump 1`.
+  code = Op.nop.encode() + Op.set.encode(1, n: 1)
+  var machine = nops_with(code, 0x1500 - 5, nop_at(4))
+  expect machine.add([], [nop_at(0)]) fails BadInsertion(bad) and bad.jump_at == 1
+  expect Plan.with_insertions(machine.plan.firmware, [], [nop_at(0), nop_at(4)]) succeeds
+
+  machine = nops_with(code, 0x1b00 - 5, nop_at(4))
+  expect machine.add([], [nop_at(0)]) succeeds
+  expect Plan.with_insertions(
+    machine.plan.firmware,
+    [],
+    machine.plan.insertions,
+  ) fails BadInsertion(_)
+}
+
+test "an addition may fill the ROM, and one that's too long names the same insertion as a whole plan" {
+  var machine = nops_with([], 65_526, nop_at(2))
+  machine.add([], [nop_at(0)])
+  expect machine.plan.image_size == 65_536 and starts(machine.plan) == [65_531, 65_526]
+
+  machine = nops_with([], 65_527, nop_at(2))
+  expect refusal(edit machine, [], [nop_at(0)]) == (1, :image_too_large)
 }

@@ -253,5 +253,5 @@ test "those random insertions reach diverted code, and every flaw but the image'
 
   expect tally.installed > 100 and tally.added_cycles > 1000
   expect InsertionFlaw.all.filter(flaw => not flaws.has(flaw))
-    == [:image_too_large, :correction_runs_in]
+    == [:image_too_large, :correction_runs_in, :resized]
 }

@@ -67,7 +67,14 @@ fn run_side_by_side(seed: Int, counts: Bool, edit tally: Tally) {
   seconds =
     insertions.filter(one => op_at(program, one.address).size == 1).map(one => one.address + 1)
   var original = Machine(firmware), patched = Machine(firmware, hardware)
-  patched.install(Plan.with_insertions(firmware, [], insertions, hardware))
+
+  // Added one at a time, their code is in the order that they were drawn.
+  if rng.below(2) == 0 {
+    patched.install(Plan.with_insertions(firmware, [], insertions, hardware))
+  } else {
+    for insertion in insertions { patched.add([], [insertion]) }
+  }
+
   inputs = List.filled_by(20, _ => u16(rng.below(40)))
   original.feed(inputs)
   patched.feed(inputs)

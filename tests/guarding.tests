@@ -11,6 +11,7 @@ import ./plain_image { Placed, plain_image, words_fetched }
 // The firmware is a loop of this many nops, so pc visits every address that a correction can have.
 const size = 10
 const nop: u16 = 0x0100
+const here: u16 = 0x0c00
 
 const rom: List<u16> = List.filled(size, nop) + [0x1500, 0]
 
@@ -180,7 +181,16 @@ fn Patched.lowest_run_into(self, corrections: [Correction]) -> Int? {
   none
 }
 
-type Outcome = added | overruled | forced | conflict | runs_in | bad_insertion | too_large | torn
+type Outcome =
+  | added
+  | overruled
+  | forced
+  | conflict
+  | runs_in
+  | resized
+  | bad_insertion
+  | too_large
+  | torn
 
 fn add_at_random(seed: Int) -> List<Outcome> {
   var rng = random.new(seed), outcomes = List<Outcome>()
@@ -190,6 +200,13 @@ fn add_at_random(seed: Int) -> List<Outcome> {
     _ = machine.run(rng.below(4))
     var corrections = random_patch(edit rng).corrections
     if rng.below(4) == 0 { corrections += random_patch(edit rng).corrections }
+
+    // A `here` does no harm where it is, but it takes two words once it's moved.
+    if not installed.insertions.is_empty() and rng.below(3) == 0 {
+      address = installed.insertions[rng.below(installed.insertions.size)].address
+      if address < size { corrections.push(Correction { address, words: [here] }) }
+    }
+
     var insertions = List<Insertion>()
     if rng.below(3) == 0 {
       insertions.push(Insertion { address: u16(rng.below(size + 1)), words: [nop] })
@@ -199,7 +216,7 @@ fn add_at_random(seed: Int) -> List<Outcome> {
     pc = machine.pc()
     earlier = copy machine.plan
     corrected = installed.plus(corrections, insertions)
-    image = plain_image(corrected.words, corrected.insertions)
+    image = plain_image(corrected.words, corrected.insertions, installed.places)
     next = Patched { ..corrected, words: image.words, places: image.places }
 
     // The one comparator has to reach from the first changed word to the last.
@@ -218,7 +235,7 @@ fn add_at_random(seed: Int) -> List<Outcome> {
     } else if not image.faults.is_empty() {
       expect machine.add(corrections, insertions, force) fails BadInsertion(bad)
         and bad == image.faults[0]
-      :bad_insertion
+      if image.faults[0].flaw == :resized { :resized } else { :bad_insertion }
     } else if reach > hardware.spare_words {
       expect machine.add(corrections, insertions, force) fails DoesNotFit.needs_spare_words(count)
         and count == reach
@@ -252,6 +269,6 @@ test "additions keep every word that they don't overrule, and are refused just w
 
 test "those random additions reach every outcome" {
   var outcomes = List<Outcome>()
-  for seed in 0..200 { outcomes += add_at_random(seed) }
+  for seed in 0..400 { outcomes += add_at_random(seed) }
   for outcome in Outcome.all { expect outcomes.count(one => one == outcome) > 100 }
 }

@@ -6,7 +6,7 @@ import patchrom { BadInsertion, Insertion, InsertionFlaw, Plan }
 // The addresses that one insertion moved, and those of its added code.
 pub data Placed { moved: List<Int>, added: List<Int> }
 
-// The words and places only count if there are no faults.
+// The words and places only count if there are no faults. The places are in order of added code.
 pub data PlainImage { words: List<u16>, places: List<Placed> = [], faults: List<BadInsertion> = [] }
 
 fn size_of(word: Int) -> Int {
@@ -15,26 +15,42 @@ fn size_of(word: Int) -> Int {
 
 fn addresses(start: Int, end: Int) -> List<Int> { List.filled_by(end - start, i => start + i) }
 
-// `rom` has had its corrections.
-pub fn plain_image(rom: [u16], insertions: [Insertion]) -> PlainImage {
-  var image = PlainImage { words: copy rom }, seconds = Map<Int, Int>()
-  for address in Set.of(insertions.map(insertion => Int(insertion.address))).keys().sorted() {
-    for position, insertion in insertions {
-      if insertion.address != address { continue }
-      image.add(rom, insertion) catch flaw {
-        image.faults.push(BadInsertion { position, flaw })
-        continue
-      }
+// `rom` has had its corrections. For an addition, `installed` has the places that there were
+// before.
+pub fn plain_image(rom: [u16], insertions: [Insertion], installed: [Placed] = []) -> PlainImage {
+  by_address = Set.of(insertions.map(insertion => Int(insertion.address))).keys().sorted()
+  whole = laid_out(rom, insertions, by_address)
+  if not whole.faults.is_empty() { return whole }
 
-      if size_of(rom[address]) == 1 { seconds[address + 1] = position }
+  kept = installed.map(place => place.moved[0])
+  var image = laid_out(rom, insertions, kept + by_address.filter(address => not kept.has(address)))
+  positions = by_address.filter_map(address => insertions.find_where(one => one.address == address))
+  for position in positions {
+    address = Int(insertions[position].address)
+    pairs = addresses(0, image.words.size - 1)
+      .filter(at => 0x15 <= image.words[at] / 256 <= 0x1a and image.words[at + 1] == address + 1)
+    if size_of(rom[address]) == 1 and pairs.min() is some(lowest) {
+      image.faults.push(BadInsertion { position, flaw: :jump_to_second, jump_at: u16(lowest) })
     }
   }
 
-  for second, position in seconds {
-    pairs = addresses(0, image.words.size - 1)
-      .filter(at => 0x15 <= image.words[at] / 256 <= 0x1a and image.words[at + 1] == second)
-    if pairs.min() is some(lowest) {
-      image.faults.push(BadInsertion { position, flaw: :jump_to_second, jump_at: u16(lowest) })
+  for position in positions {
+    i = kept.find(insertions[position].address) else continue
+    if i < kept.size - 1 and image.places[i].added.size != installed[i].added.size {
+      image.faults.push(BadInsertion { position, flaw: :resized })
+    }
+  }
+
+  image
+}
+
+// Adds the insertions in this order of their addresses.
+fn laid_out(rom: [u16], insertions: [Insertion], order: [Int]) -> PlainImage {
+  var image = PlainImage { words: copy rom }
+  for address in order {
+    for position, insertion in insertions {
+      if insertion.address != address { continue }
+      image.add(rom, insertion) catch flaw { image.faults.push(BadInsertion { position, flaw }) }
     }
   }
 

@@ -1,12 +1,17 @@
 // What a finished image does when it's run, going by the model processor. These don't restate how
-// code is moved, so they'd fail if the rules for that were wrong.
+// code is moved, so they'd fail if the rules for that were wrong. They hold whatever is installed.
 
 part of insertion
 
 // Reaching an insertion's address leads straight to its words, and changes nothing on the way.
-pub proof fn inserted_code_is_reached(image: [u16], insertions: [Insertion], state: State) {
-  require image.size <= address_count
-  claim if insert(image, insertions) returns finished {
+pub proof fn inserted_code_is_reached(
+  image: [u16],
+  insertions: [Insertion],
+  installed: [Detour],
+  state: State,
+) {
+  require image.size <= address_count, are_installed(installed, insertions, image.size)
+  claim if insert(image, insertions, installed) returns finished {
     every insertion in insertions {
       if state.pc == insertion.address {
         next = model.step(finished.words, state)
@@ -23,16 +28,21 @@ pub proof fn inserted_code_is_reached(image: [u16], insertions: [Insertion], sta
 
 // From the end of an insertion's words, a few instructions do just what the moved ones did where
 // they were, and then it's back where those would have led.
-pub proof fn moved_code_does_the_same(image: [u16], insertions: [Insertion], state: State) {
-  require image.size <= address_count
-  claim if insert(image, insertions) returns finished {
+pub proof fn moved_code_does_the_same(
+  image: [u16],
+  insertions: [Insertion],
+  installed: [Detour],
+  state: State,
+) {
+  require image.size <= address_count, are_installed(installed, insertions, image.size)
+  claim if insert(image, insertions, installed) returns finished {
     every detour in finished.detours {
       start = detour.added_at + insertions[detour.position].words.size
       if state.pc == detour.address { does_as_moved(image, finished.words, state, start) }
     }
   }
 
-  if insert(image, insertions) returns finished {
+  if insert(image, insertions, installed) returns finished {
     prove every detour in finished.detours {
       start = detour.added_at + insertions[detour.position].words.size
       if state.pc == detour.address { does_as_moved(image, finished.words, state, start) }
