@@ -102,7 +102,8 @@ Corrections apply first, and can't pass the original end. Then, for each inserti
 Every added word counts as changed, even 0, and takes a comparator or spare memory like any other.
 
 Bad corrections are reported first, then bad insertions, and then too little hardware. A `BadInsertion`
-refuses the whole set. It has the insertion's `position` in your list, and one of these as its `flaw`:
+refuses the whole set. It has the insertion's `position` in your list, and one of these as its `flaw`.
+"Adding a fix" has two more, which only an addition can get.
 
 | Flaw | Why |
 |-|-|
@@ -119,9 +120,18 @@ refuses the whole set. It has the insertion's `position` in your list, and one o
 **Insertions have limits,** and past them even a `nop` may change what the firmware does.
 - The package can't see an address that's in the middle of an instruction, whether you insert there or
   the firmware jumps there.
-- It can't see a computed jump (`jump_to`) to the second moved instruction.
+- It can't see a computed jump (`jump_to`) to the second moved instruction, unless that's a `here`.
 - Firmware that reads the overwritten words as data sees the `jump`.
-- A fetch past the old end may find added code instead of faulting.
+- A fetch past the old end may find added code instead of faulting. So firmware that ran off its end may
+  loop, and one that read past a table there may send added code as a value. With a `nop` at 1, the demo's
+  uncorrected controller opens its valve 256 percent where it used to fault.
+- Your words aren't checked as instructions. If they end mid-instruction, the first moved word is taken as
+  the operand.
+- `:jump_to_second` is cautious, and may refuse a sound insertion. The two words may be a table's, or the first
+  may be the address of added code, so even the image's length can decide it.
+- An insertion that moves the main loop's `input` leaves an idle machine in added code. It can't be changed
+  or removed while the machine waits, and forcing it out can leave the machine faulted. Feed it and install at
+  the top of the loop, though that reading still gets the old code.
 
 Your own words share the firmware's registers and RAM, so save any that it still needs.
 
@@ -227,7 +237,8 @@ address makes sense in the new code.
   correction, and the install goes ahead, even if the other routine is waiting for input. The same goes
   for a `call` among your inserted words, whose return address is in added code.
 - It doesn't see a routine that you gave as separate corrections, even if they touch, overlap or share
-  a diversion. Between two of them, the install goes ahead.
+  a diversion. Between two of them, the install goes ahead. So corrections that are added together can take
+  effect halfway through a reading.
 
 ## The chip
 - It has 16 registers, 65,536 words of RAM, and a separate ROM of up to 65,536 words. Addresses count
@@ -256,7 +267,8 @@ your fixes still do their job, and in these cases one can stop working with no r
 - The longer image is just as "Inserting code" describes it, word for word, and a plan's `detours` say
   where each insertion went.
 - Insertions are refused exactly when one of them has a flaw in that table, and the one that's named
-  has the flaw that's named. For `:image_too_large`, that's only that the whole set is too long.
+  has the flaw that's named. For `:image_too_large`, that's only that the whole set is too long. For
+  `:jump_to_second`, `jump_at` is the lowest pair that reads as such a jump. No other flaw has a `jump_at`.
 - From an insertion's address, one instruction leads to your words, and changes nothing else.
 - From the end of your words, the added code does just what the moved instructions did where they were.
   It has the same outputs, registers, RAM and inputs, and either stops for the same reason or goes on to
@@ -329,6 +341,7 @@ your fixes still do their job, and in these cases one can stop working with no r
   "Inserting code". The proofs cover the way into added code and the way out, and random firmware is run
   with and without insertions, side by side.
 - Which insertion and flaw are named, when there are several or the image is too long.
+- That `install_at`, as it's shown above, installs only at the address that it's given, and keeps the outputs.
 - That `Op.encode` accepts every register that an instruction does use, and panics for the others.
 - The words of each refusal's message, and of a patch register's.
 - That `Machine`, `Plan`, `patchrom.run` and their twins use the default `Hardware` when they're given
@@ -336,7 +349,8 @@ your fixes still do their job, and in these cases one can stop working with no r
 
 ## What's checked at run time
 A caller's own mistakes panic, such as a `Hardware` field that's out of range, or `Op.jump.encode(8)`
-for `Op.jump.encode(n: 8)`. NOTES.md lists them.
+for `Op.jump.encode(n: 8)`. NOTES.md lists them. That check has a limit: an `n` that's left out is 0, so
+`Op.call.encode(10)` is a call to 0 that links in register 10, and gets no warning.
 
 ## Speed
 bench/main.stet times the largest job, a full ROM with 8,192 changed words in 32 diversions. On one

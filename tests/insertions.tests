@@ -278,6 +278,12 @@ test "a fetch past the old end finds added code, and a read of a moved word find
   expect report.outputs == [0x1500, 0x1500] and report.stop == :paused
 }
 
+test "an insertion that ends mid-instruction takes the first moved word as its operand" {
+  half_a_set = Insertion { address: 6, words: Op.set.encode(3)[..1] }
+  report = patchrom.run_with_insertions(valve(), [], [half_a_set], [10], 99)
+  expect report.outputs.is_empty() and report.stop == :needs_input
+}
+
 fn plan_of(corrections: [Correction], insertions: [Insertion]) -> Plan {
   Plan.with_insertions(firmware(), corrections, insertions)
 }
