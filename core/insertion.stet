@@ -165,12 +165,6 @@ fn lay_out(image: [u16], insertions: [Insertion], installed: [Detour]) -> Layout
   by_address = positions_by_address(insertions)
   check(image, insertions, by_address)
   order = by_address.sorted_by(position => rank(insertions[position].address, installed))
-  prove every j in 0..order.size {
-    every i in 0..j {
-      rank(insertions[order[i]].address, installed) <= rank(insertions[order[j]].address, installed)
-    }
-  }
-
   layout = place(image, insertions, order)
   proof ranks_give_order(image, insertions, installed, order, layout.detours)
   layout
@@ -206,10 +200,6 @@ fn check(image: [u16], insertions: [Insertion], by_address: [Int]) fails BadInse
 
     invariant every j in 0..done { is_sound_alone(image, insertions[by_address[j]]) }
     invariant every j in 0..done {
-      moved_end_of(image, insertions[by_address[j]].address) <= last_moved_end
-    }
-
-    invariant every j in 0..done {
       every i in 0..j {
         moved_end_of(image, insertions[by_address[i]].address) <= insertions[by_address[j]].address
       }
@@ -226,7 +216,6 @@ fn check(image: [u16], insertions: [Insertion], by_address: [Int]) fails BadInse
     last_moved_end = moved_end
   }
 
-  prove size == image.size + insertions.sum(one => added_size(image, one))
   prove every insertion in insertions { is_sound_alone(image, insertion) }
   prove every position in 0..insertions.size { not has_flaw(image, insertions, position, :overlap) }
 }

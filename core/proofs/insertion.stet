@@ -84,16 +84,12 @@ proof fn sorting_keeps_layout(
 
   claim is_laid_out(image, insertions, words, sorted) and follow_order(sorted, order)
 
-  prove every detour in sorted { placed.has(detour) }
-  prove every detour in placed { sorted.has(detour) }
   prove every detour in sorted { is_in_place(image, insertions, detour, words) }
   prove every j in 0..sorted.size {
     every i in 0..j { sorted[i].position != sorted[j].position }
   }
 
   prove are_detours_of(insertions, sorted)
-  prove are_packed(placed, image.size)
-  prove are_packed(sorted, image.size)
 }
 
 proof fn ranks_give_order(
