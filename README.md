@@ -254,9 +254,9 @@ no patches. `stet prove --list-claims` lists them all.
 
 For an install or an addition, it's proved which words the chip reads afterward. It isn't proved that
 your fixes still do their job, and in these cases one can stop working with no refusal:
-- Installing a plan that's made whole moves a fix's added code. Its local words follow, but an address in that
-  code goes stale if it's in a register, in RAM or written into another word of yours. That can happen
-  even while the machine waits for input.
+- An install moves a fix's added code, because its plan was made whole or by other additions. The fix's local
+  words follow, but an address in that code goes stale if it's in a register, in RAM or written into another
+  word of yours. That can happen even while the machine waits for input.
 - A new correction shifts the instructions around an installed insertion. The insertion keeps its address,
   so it may now come before a different instruction, or in the middle of one. `:correction_runs_in` stops
   only some of those. A correction that starts just at the address, ends before it or leaves its word as it
