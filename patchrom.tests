@@ -1,3 +1,5 @@
+import /tests/fixtures { fix }
+
 // Sends each input plus 1, which should have been plus 10.
 fn image() -> List<u8> {
   assemble([
@@ -7,8 +9,6 @@ fn image() -> List<u8> {
     Op.jump.encode(n: 0),
   ])
 }
-
-fn fix(address: u16, words: [u16]) -> Correction { Correction { address, words } }
 
 expect run(image(), [], [5, 6], 99).outputs == [6, 7]
 expect run(image(), [fix(2, [10])], [5, 6], 99).outputs == [15, 16]

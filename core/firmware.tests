@@ -1,3 +1,5 @@
+import /tests/fixtures { fix }
+
 expect Firmware([0x12, 0x34, 0x00, 0xff]).words == [0x1234, 0x00ff]
 expect Firmware([]).words.is_empty()
 expect Firmware([1, 2, 3]) fails :odd_size(3)
@@ -14,8 +16,6 @@ expect Firmware(assemble([List.filled(70_000, u16(1))])) fails :too_large(140_00
 fn corrected(corrections: [Correction]) -> List<u16> {
   Firmware { words: [10, 11, 12, 13] }.corrected(corrections).words
 }
-
-fn fix(address: u16, words: [u16]) -> Correction { Correction { address, words } }
 
 expect corrected([]) == [10, 11, 12, 13]
 expect corrected([fix(3, [7]), fix(0, [5, 6]), fix(2, [])]) == [5, 6, 12, 7]

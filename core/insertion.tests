@@ -1,10 +1,4 @@
-const nop: u16 = 0x0100
-
-fn jump(to: u16) -> List<u16> { Op.jump.encode(n: to) }
-
-fn nop_at(address: u16) -> Insertion { Insertion { address, words: [nop] } }
-
-fn nops(count: Size) -> List<u16> { List.filled(count, nop) }
+import /tests/fixtures { jump, nop, nop_at, nops }
 
 fn refusal(image: [u16], insertions: [Insertion]) -> (Int, Flaw)? {
   _ = insert(image, insertions) catch bad { return (bad.position, bad.flaw) }

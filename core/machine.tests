@@ -1,7 +1,11 @@
-import ./firmware { Correction, assemble }
+import ./firmware { assemble }
 import ./isa { Op }
+import /tests/fixtures { fix }
 
-fn machine_with(parts: [List<u16>]) -> Machine { Machine(Firmware(assemble(parts))) }
+// It has one comparator, so a patch that changes several words is diverted.
+fn machine_with(parts: [List<u16>]) -> Machine {
+  Machine(Firmware(assemble(parts)), Hardware { comparators: 1 })
+}
 
 test "a loop adds up its inputs, and waits for more" {
   var machine = machine_with([
@@ -58,15 +62,11 @@ test "an instruction at the end of a full ROM takes its second word from address
 }
 
 fn Machine.patch(edit self, address: u16, words: [u16]) {
-  @install(Plan(@plan.firmware, [Correction { address, words }], @hardware))
-}
-
-fn chip_with(parts: [List<u16>], comparators: grouping.ComparatorCount = 1) -> Machine {
-  Machine(Firmware(assemble(parts)), Hardware { comparators })
+  @install(Plan(@plan.firmware, [fix(address, words)], @hardware))
 }
 
 test "diverted code sees its original addresses, and pays a cycle for each fetch" {
-  var machine = chip_with([List.filled(6, u16(0)), Op.output.encode(2), Op.halt.encode()])
+  var machine = machine_with([List.filled(6, u16(0)), Op.output.encode(2), Op.halt.encode()])
   machine.patch(
     0,
     Op.nop.encode() + Op.here.encode(1) + Op.output.encode(1) + Op.call.encode(2, n: 6),
@@ -83,7 +83,7 @@ test "diverted code sees its original addresses, and pays a cycle for each fetch
 
 test "a table is patched too, and a substitution adds no cycles" {
   var machine =
-    chip_with([Op.read_rom.encode(1, n: 4), Op.output.encode(1), Op.jump_to.encode(0), [1, 2]])
+    machine_with([Op.read_rom.encode(1, n: 4), Op.output.encode(1), Op.jump_to.encode(0), [1, 2]])
   machine.patch(4, [7])
   expect machine.run(3) == Report { stop: :paused, outputs: [7], instructions: 3, cycles: 5 }
   machine.patch(4, [8, 9])
@@ -99,7 +99,7 @@ test "a table is patched too, and a substitution adds no cycles" {
 
 test "an instruction that straddles a diversion's edge pays only for the word inside" {
   for (address, words) in [(0, [0x0101, 0x1020]), (2, [5, 0x0101])] {
-    var machine = chip_with([Op.nop.encode(), Op.set.encode(1), Op.nop.encode()])
+    var machine = machine_with([Op.nop.encode(), Op.set.encode(1), Op.nop.encode()])
     machine.patch(u16(address), words.map(word => u16(word)))
     _ = machine.run(1)
     expect machine.run(1).added_cycles == 1
@@ -107,7 +107,7 @@ test "an instruction that straddles a diversion's edge pays only for the word in
 }
 
 test "a patch repairs a machine that has faulted, and the empty plan undoes it" {
-  var machine = chip_with([[0xffff], Op.output.encode(0), Op.jump.encode(n: 0)])
+  var machine = machine_with([[0xffff], Op.output.encode(0), Op.jump.encode(n: 0)])
   expect machine.run(3).stop == :fault(:illegal_instruction(0xffff))
   machine.patch(0, Op.input.encode(0))
   machine.feed([42])
@@ -117,10 +117,10 @@ test "a patch repairs a machine that has faulted, and the empty plan undoes it" 
 }
 
 test "a forced patch doesn't move pc, even from the middle of a corrected instruction" {
-  var machine = chip_with([Op.nop.encode(), Op.nop.encode(), Op.halt.encode()])
+  var machine = machine_with([Op.nop.encode(), Op.nop.encode(), Op.halt.encode()])
   _ = machine.run(1)
-  fix = Correction { address: 0, words: Op.set.encode(1, n: Op.output.encode(1)[0]) }
-  machine.install(Plan(machine.plan.firmware, [fix], machine.hardware), force: true)
+  correction = fix(0, Op.set.encode(1, n: Op.output.encode(1)[0]))
+  machine.install(Plan(machine.plan.firmware, [correction], machine.hardware), force: true)
 
   // The operand is run as an instruction. Neither image would send anything from power-on.
   expect machine.run(9).outputs == [0]
@@ -134,13 +134,13 @@ test "a plan that's refused leaves the earlier one at work" {
   machine.patch(1, [2])
 
   // These differ only in a word that neither plan touches.
-  other = firmware.corrected([Correction { address: 11, words: [1] }])
-  expect machine.install(Plan(other, [Correction { address: 1, words: [3] }])) fails :other_firmware
+  other = firmware.corrected([fix(11, [1])])
+  expect machine.install(Plan(other, [fix(1, [3])])) fails :other_firmware
 
   // These need too many comparators, too long a diversion and too much spare memory.
   for (size, comparators, longest) in [(3, 3, 1), (4, 1, 4), (5, 2, 3)] {
-    fix = Correction { address: 1, words: List.filled(size, u16(3)) }
-    plan = Plan(firmware, [fix], Hardware { comparators, longest_diversion: longest })
+    correction = fix(1, List.filled(size, u16(3)))
+    plan = Plan(firmware, [correction], Hardware { comparators, longest_diversion: longest })
     expect machine.install(plan) fails :exceeds_hardware
   }
 
@@ -157,7 +157,7 @@ test "every input is read in order, however many are waiting" {
 }
 
 test "a long run counts every added cycle, whether it's whole or in pieces" {
-  var whole = chip_with([[0, 0, 0]])
+  var whole = machine_with([[0, 0, 0]])
   whole.patch(0, Op.nop.encode() + Op.jump.encode(n: 0))
   var in_pieces = copy whole
 
@@ -183,7 +183,7 @@ test "a long run counts every added cycle, whether it's whole or in pieces" {
 
 test "a second word that wraps round to a diverted address 0 costs a cycle" {
   jump = Op.jump.encode(n: 0xffff)
-  var machine = chip_with([List.filled(65_535, u16(0)), [Op.set.encode(1)[0]]])
+  var machine = machine_with([List.filled(65_535, u16(0)), [Op.set.encode(1)[0]]])
   machine.patch(0, jump)
   expect machine.run(1).added_cycles == 2
   expect machine.run(1).added_cycles == 1

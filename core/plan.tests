@@ -1,8 +1,8 @@
+import /tests/fixtures { fix }
+
 fn counting(size: Size) -> Firmware {
   Firmware(firmware.assemble([List.filled_by(size, address => u16(address))]))
 }
-
-fn fix(address: u16, words: [u16]) -> Correction { Correction { address, words } }
 
 test "nearby corrections share a diversion, which also holds the words between them" {
   plan = Plan(counting(40), [fix(30, [3]), fix(5, [2]), fix(2, [1])], Hardware { comparators: 2 })

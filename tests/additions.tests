@@ -2,55 +2,15 @@
 
 import patchrom {
   BadCorrection, BadInsertion, Correction, Diversion, DoesNotFit, Firmware, Hardware, Insertion,
-  InsertionFlaw, Machine, Op, PatchRegister, Plan, Report, Substitution, assemble,
+  InsertionFlaw, Machine, Op, PatchRegister, Plan, Substitution, assemble,
+}
+import ./fixtures {
+  cap, echo, fix, jump, nop_at, nops, patched, routine, run_on, start_reading, valve,
 }
 import ./plain_image { words_fetched }
 
-// Sends twice each reading.
-fn valve() -> Firmware {
-  Firmware(assemble([
-    Op.input.encode(1),           // 0
-    Op.set.encode(2, n: 2),       // 1
-    Op.multiply.encode(1, 2),     // 3
-    Op.add_n.encode(1, 1, n: 0),  // 4
-    Op.output.encode(1),          // 6
-    Op.jump.encode(n: 0),         // 7
-  ]))
-}
-
-// Limits what's sent to 100.
-const cap = Insertion {
-  address: 6,
-  words: Op.set.encode(3, n: 100) + Op.if_less.encode(1, 3, n: 5) + Op.move.encode(1, 3),
-  local: [3],
-}
-
-// Sends each reading as it came, too.
-const echo = Insertion { address: 1, words: Op.output.encode(1) }
-
-fn fix(address: u16, words: [u16]) -> Correction { Correction { address, words } }
-
-fn nop_at(address: u16) -> Insertion { Insertion { address, words: Op.nop.encode() } }
-
 fn substitute(address: u16, word: u16) -> PatchRegister {
   :substitute(Substitution { address, word })
-}
-
-fn patched(
-  corrections: [Correction],
-  insertions: [Insertion] = [],
-  hardware: Hardware = Hardware {},
-) -> Machine {
-  var machine = Machine(valve(), hardware)
-  machine.install(Plan.with_insertions(valve(), corrections, insertions, hardware))
-  machine
-}
-
-fn run_on(edit machine: Machine, inputs: [u16]) -> Report {
-  machine.feed(inputs)
-  report = machine.run(99)
-  expect report.stop == :needs_input
-  report
 }
 
 // Makes the addition, and returns the position and flaw if it's refused for a bad insertion.
@@ -174,17 +134,6 @@ test "a plan that was made for other hardware is planned afresh for this chip" {
   expect machine.plan == Plan(valve(), fixes) and machine.plan.spare.is_empty()
 }
 
-// It has addresses 1 to 5, and sends 37 for a reading of 10.
-const routine = Correction {
-  address: 1,
-  words: Op.set.encode(2, n: 3) + Op.multiply.encode(1, 2) + Op.add_n.encode(1, 1, n: 7),
-}
-
-fn start_reading(edit machine: Machine, instructions: Size) {
-  machine.feed([10])
-  _ = machine.run(instructions)
-}
-
 test "the program keeps its place, registers, RAM and queued inputs" {
   save = Insertion { address: 1, words: Op.store.encode(1, 0) }
   var machine = patched([], [save])
@@ -288,8 +237,6 @@ test "a correction isn't checked against a new insertion, or in a whole install"
   machine.install(Plan.with_insertions(valve(), [early_output], [cap]))
   expect run_on(edit machine, [60]).outputs == [120]
 }
-
-fn jump(to: u16) -> List<u16> { Op.jump.encode(n: to) }
 
 // Where each insertion's added code starts, in order of the insertions' addresses.
 fn starts(plan: Plan) -> List<Int> { plan.detours.map(detour => detour.added_at) }
@@ -403,7 +350,7 @@ test "a change of length is reported after any other bad insertion, and before t
 }
 
 fn nops_with(code: [u16], size: Size, insertion: Insertion) -> Machine {
-  firmware = Firmware(assemble([copy code, List.filled(size - code.size, Op.nop.encode()[0])]))
+  firmware = Firmware(assemble([copy code, nops(size - code.size)]))
   var machine = Machine(firmware)
   machine.install(Plan.with_insertions(firmware, [], [insertion]))
   machine

@@ -6,14 +6,14 @@ import patchrom {
   Refusal, assemble,
 }
 import random { Rng }
+import ./fixtures { nop, nops }
 import ./plain_image { Placed, plain_image, words_fetched }
 
 // The firmware is a loop of this many nops, so pc visits every address that a correction can have.
 const size = 10
-const nop: u16 = 0x0100
 const here: u16 = 0x0c00
 
-const rom: List<u16> = List.filled(size, nop) + [0x1500, 0]
+const rom: List<u16> = nops(size) + [0x1500, 0]
 
 data Patched {
   corrections: List<Correction> = [],

@@ -4,41 +4,17 @@ import patchrom {
   BadCorrection, BadInsertion, Correction, Diversion, DoesNotFit, Firmware, Hardware, Insertion,
   Machine, Op, Plan, Report, Substitution, assemble,
 }
-
-// Sends twice each reading.
-fn valve() -> List<u8> {
-  assemble([
-    Op.input.encode(1),           // 0
-    Op.set.encode(2, n: 2),       // 1
-    Op.multiply.encode(1, 2),     // 3
-    Op.add_n.encode(1, 1, n: 0),  // 4
-    Op.output.encode(1),          // 6
-    Op.jump.encode(n: 0),         // 7
-  ])
-}
-
-fn firmware() -> Firmware { Firmware(valve()) }
-
-// Limits what's sent to 100.
-const cap = Insertion {
-  address: 6,
-  words: Op.set.encode(3, n: 100) + Op.if_less.encode(1, 3, n: 5) + Op.move.encode(1, 3),
-  local: [3],
-}
+import ./fixtures { cap, echo, jump, nop_at, nops, valve, valve_image }
 
 const triple = Correction { address: 2, words: [3] }
 
-fn nop_at(address: u16) -> Insertion { Insertion { address, words: Op.nop.encode() } }
-
-fn jump(to: u16) -> List<u16> { Op.jump.encode(n: to) }
-
 fn run_capped(hardware: Hardware) -> Report {
-  patchrom.run_with_insertions(valve(), [], [cap], [10, 60], 99, hardware)
+  patchrom.run_with_insertions(valve_image(), [], [cap], [10, 60], 99, hardware)
 }
 
 test "the cap's code goes at the image's end, and the chip runs it" {
-  expect firmware().corrected_with_insertions([], [cap]) == Firmware(assemble([
-    copy firmware().words[..6],
+  expect valve().corrected_with_insertions([], [cap]) == Firmware(assemble([
+    copy valve().words[..6],
     jump(9),                         // 6
     [0],                             // 8
     Op.set.encode(3, n: 100),        // 9
@@ -56,7 +32,7 @@ test "the cap's code goes at the image's end, and the chip runs it" {
 
 test "added words are planned like any others, and a diversion may cross the old end" {
   three = Hardware { comparators: 3 }
-  expect Plan.with_insertions(firmware(), [], [cap], three).registers == [
+  expect Plan.with_insertions(valve(), [], [cap], three).registers == [
     :substitute(Substitution { address: 6, word: 0x1500 }),
     :substitute(Substitution { address: 7, word: 9 }),
     :divert(Diversion { address: 9, size: 10, spare_at: 0 }),
@@ -72,7 +48,7 @@ test "added words are planned like any others, and a diversion may cross the old
   }
 
   one = Hardware { comparators: 1 }
-  expect Plan.with_insertions(firmware(), [], [cap], one).registers
+  expect Plan.with_insertions(valve(), [], [cap], one).registers
     == [:divert(Diversion { address: 6, size: 13, spare_at: 0 })]
   expect run_capped(one)
     == Report { ..run_capped(three), cycles: 50, added_cycles: 19, spare_words_used: 13 }
@@ -83,24 +59,22 @@ test "added words are planned like any others, and a diversion may cross the old
 }
 
 test "corrections apply first, and then insertions in order of address" {
-  echo = Insertion { address: 1, words: Op.output.encode(1) }
-  words = firmware().corrected_with_insertions([triple], [cap, echo]).words
+  words = valve().corrected_with_insertions([triple], [cap, echo]).words
   expect words.size == 24
-    and words == firmware().corrected_with_insertions([triple], [echo, cap]).words
+    and words == valve().corrected_with_insertions([triple], [echo, cap]).words
   expect words[9..14] == Op.output.encode(1) + Op.set.encode(2, n: 3) + jump(3)
   expect words[14..18] == Op.set.encode(3, n: 100) + Op.if_less.encode(1, 3, n: 19)
 
-  report = patchrom.run_with_insertions(valve(), [triple], [cap, echo], [10, 60], 99)
+  report = patchrom.run_with_insertions(valve_image(), [triple], [cap, echo], [10, 60], 99)
   expect report.outputs == [10, 30, 60, 100]
 }
 
 test "a correction decides which instructions are moved, and a third word keeps its correction" {
-  nops = Correction { address: 7, words: Op.nop.encode() + Op.halt.encode() }
-  expect firmware().corrected_with_insertions([nops], [nop_at(6)]).words[8..]
+  halts = Correction { address: 7, words: Op.nop.encode() + Op.halt.encode() }
+  expect valve().corrected_with_insertions([halts], [nop_at(6)]).words[8..]
     == Op.halt.encode() + Op.nop.encode() + Op.output.encode(1) + Op.nop.encode() + jump(8)
 
-  expect firmware()
-      .corrected_with_insertions([Correction { address: 8, words: [3] }], [cap]).words[8]
+  expect valve().corrected_with_insertions([Correction { address: 8, words: [3] }], [cap]).words[8]
     == 3
 }
 
@@ -164,11 +138,11 @@ test "a bad insertion is refused before the hardware is looked at" {
   halts = assemble([Op.halt.encode(), Op.nop.encode()])
   loops = assemble([Op.input.encode(1), Op.output.encode(1), jump(1)])
   cases: List<(List<u8>, List<Insertion>, BadInsertion)> = [
-    (valve(), [nop_at(9)], BadInsertion { position: 0, flaw: :past_end }),
-    (valve(), [nop_at(3), nop_at(4)], BadInsertion { position: 1, flaw: :overlap }),
-    (valve(), [too_far], BadInsertion { position: 0, flaw: :local_too_far }),
+    (valve_image(), [nop_at(9)], BadInsertion { position: 0, flaw: :past_end }),
+    (valve_image(), [nop_at(3), nop_at(4)], BadInsertion { position: 1, flaw: :overlap }),
+    (valve_image(), [too_far], BadInsertion { position: 0, flaw: :local_too_far }),
     (
-      valve(),
+      valve_image(),
       [Insertion { ..cap, local: [3, 5] }],
       BadInsertion { position: 0, flaw: :stray_mark },
     ),
@@ -201,7 +175,7 @@ test "a refusal says where two words read as a jump, even if they're no jump at 
   expect Plan.with_insertions(padded, [], [nop_at(0)]) fails BadInsertion(bad)
     and gives_pair(bad, 1)
 
-  with_table = Firmware(assemble([firmware().words, [5000, 7]]))
+  with_table = Firmware(assemble([valve().words, [5000, 7]]))
   var machine = Machine(with_table)
   machine.install(Plan.with_insertions(with_table, [], [cap]))
   expect machine.add([Correction { address: 9, words: [6000] }]) fails BadInsertion(bad)
@@ -217,24 +191,24 @@ test "a correction still can't pass the original end, and is refused before a ba
   stray = Correction { address: 9, words: [0] }
   cases: List<List<Insertion>> = [[], [cap], [nop_at(9)]]
   for insertions in cases {
-    expect Plan.with_insertions(firmware(), [stray], insertions, Hardware {
+    expect Plan.with_insertions(valve(), [stray], insertions, Hardware {
       comparators: each(0, 8),
     }) fails BadCorrection.outside_image(0)
   }
 }
 
-fn nops(count: Size) -> Firmware { Firmware(assemble([List.filled(count, u16(0x0100))])) }
+fn only_nops(count: Size) -> Firmware { Firmware(assemble([nops(count)])) }
 
 test "the image may grow to fill the ROM, and no further" {
-  expect nops(65_531).corrected_with_insertions([], [nop_at(0)]).words.size == 65_536
-  plan = Plan.with_insertions(nops(65_531), [], [nop_at(0)])
+  expect only_nops(65_531).corrected_with_insertions([], [nop_at(0)]).words.size == 65_536
+  plan = Plan.with_insertions(only_nops(65_531), [], [nop_at(0)])
   expect plan.spare.is_empty()
 
-  var machine = Machine(nops(65_531))
+  var machine = Machine(only_nops(65_531))
   machine.install(plan)
   expect machine.run(5).stop == :paused and machine.pc() == 2
 
-  expect Plan.with_insertions(nops(65_532), [], [nop_at(0)]) fails BadInsertion {
+  expect Plan.with_insertions(only_nops(65_532), [], [nop_at(0)]) fails BadInsertion {
     position: 0,
     flaw: :image_too_large,
     ..,
@@ -243,21 +217,21 @@ test "the image may grow to fill the ROM, and no further" {
 
 test "an added word takes hardware even if it's 0" {
   halts = Insertion { address: 0, words: [0, 0, 0] }
-  expect Plan.with_insertions(nops(2), [], [halts], Hardware {
+  expect Plan.with_insertions(only_nops(2), [], [halts], Hardware {
     longest_diversion: 1,
   }) fails DoesNotFit.needs_comparators(9)
 }
 
 test "a plan with insertions belongs to the original firmware" {
-  plan = Plan.with_insertions(firmware(), [], [cap])
-  expect plan.firmware == firmware() and plan.insertions == [cap] and plan.image_size == 19
+  plan = Plan.with_insertions(valve(), [], [cap])
+  expect plan.firmware == valve() and plan.insertions == [cap] and plan.image_size == 19
 
-  var remade = Machine(firmware().corrected_with_insertions([], [cap]))
+  var remade = Machine(valve().corrected_with_insertions([], [cap]))
   expect remade.install(plan) fails :other_firmware
 }
 
 test "over a thousand insertions fill the largest hardware and the ROM, and each one runs" {
-  rom = nops(65_536 - 1024 * 6)
+  rom = only_nops(65_536 - 1024 * 6)
   words = Op.add_n.encode(1, 1, n: 1)
   insertions = List.filled_by(1024, i => Insertion { address: u16(2046 - 2 * i), words })
   hardware = Hardware { comparators: 32, spare_words: 8192, longest_diversion: 256 }
@@ -280,17 +254,17 @@ test "a fetch past the old end finds added code, and a read of a moved word find
 
 test "an insertion that ends mid-instruction takes the first moved word as its operand" {
   half_a_set = Insertion { address: 6, words: Op.set.encode(3)[..1] }
-  report = patchrom.run_with_insertions(valve(), [], [half_a_set], [10], 99)
+  report = patchrom.run_with_insertions(valve_image(), [], [half_a_set], [10], 99)
   expect report.outputs.is_empty() and report.stop == :needs_input
 }
 
 fn plan_of(corrections: [Correction], insertions: [Insertion]) -> Plan {
-  Plan.with_insertions(firmware(), corrections, insertions)
+  Plan.with_insertions(valve(), corrections, insertions)
 }
 
 // Returns a machine with this plan that's this many instructions into a reading of 60.
 fn partway(plan: Plan, instructions: Size) -> Machine {
-  var machine = Machine(firmware())
+  var machine = Machine(valve())
   machine.install(plan)
   machine.feed([60])
   _ = machine.run(instructions)
@@ -298,19 +272,19 @@ fn partway(plan: Plan, instructions: Size) -> Machine {
 }
 
 test "an insertion goes in at its address, but not between its moved instructions" {
-  var machine = partway(Plan.empty(firmware()), 4)
+  var machine = partway(Plan.empty(valve()), 4)
   expect machine.pc() == 6
   machine.install(plan_of([], [cap]))
   expect machine.run(99).outputs == [100]
 
-  machine = partway(Plan.empty(firmware()), 5)
+  machine = partway(Plan.empty(valve()), 5)
   expect machine.install(plan_of([], [cap])) fails :inside_correction(7)
 }
 
 test "added code that the machine is in can be kept, but not removed or led to differently" {
   var machine = partway(plan_of([], [cap]), 5)
   expect machine.pc() == 9
-  expect machine.install(Plan.empty(firmware())) fails :inside_correction(9)
+  expect machine.install(Plan.empty(valve())) fails :inside_correction(9)
 
   offset = Correction { address: 4, words: Op.add_n.encode(1, 1, n: 7) + Op.output.encode(1) }
   expect machine.install(plan_of([offset], [cap])) fails :inside_correction(9)
@@ -318,12 +292,12 @@ test "added code that the machine is in can be kept, but not removed or led to d
   machine.install(plan_of([triple], [cap]))
   report = machine.run(99)
   expect report.outputs == [100] and report.stop == :needs_input
-  machine.install(Plan.empty(firmware()))
+  machine.install(Plan.empty(valve()))
 }
 
 test "a machine that's forced out of its added code faults" {
   var machine = partway(plan_of([], [cap]), 5)
-  machine.install(Plan.empty(firmware()), force: true)
+  machine.install(Plan.empty(valve()), force: true)
   expect machine.run(99).stop == :fault(:outside_rom(9))
 
   // It's at the first word of the cap's code, which would appear.
@@ -341,22 +315,22 @@ test "an insertion at a lower address moves the added code that the machine is i
 }
 
 test "a correction of a moved word changes when the added code does" {
-  // The routine's own words read the same with either cap.
-  routine = Correction { address: 3, words: firmware().words[3..7] }
+  // The correction's own words read the same with either cap.
+  to_output = Correction { address: 3, words: valve().words[3..7] }
   lower = Insertion { ..cap, words: Op.set.encode(3, n: 90) + cap.words[2..] }
-  var machine = partway(plan_of([routine], [cap]), 3)
+  var machine = partway(plan_of([to_output], [cap]), 3)
   expect machine.install(plan_of([], [lower])) fails :inside_correction(4)
 
   machine = partway(plan_of([], [cap]), 3)
-  expect machine.install(plan_of([routine], [lower])) fails :inside_correction(4)
+  expect machine.install(plan_of([to_output], [lower])) fails :inside_correction(4)
 
   // This one stops short of the moved words.
-  machine.install(plan_of([Correction { ..routine, words: routine.words[..3] }], [lower]))
+  machine.install(plan_of([Correction { ..to_output, words: to_output.words[..3] }], [lower]))
   expect machine.run(99).outputs == [90]
 }
 
 test "a correction doesn't take in the added code of the other plan" {
-  from_third_word = Correction { address: 5, words: firmware().words[5..7] }
+  from_third_word = Correction { address: 5, words: valve().words[5..7] }
   var machine = partway(plan_of([from_third_word], []), 4)
   expect machine.install(plan_of([from_third_word], [nop_at(3)])) fails :inside_correction(6)
   machine.install(plan_of([], [nop_at(3)]))

@@ -1,36 +1,14 @@
 // Installs into a machine that's partway through its firmware.
 
-import patchrom { Correction, Firmware, Hardware, Insertion, Machine, Op, Plan, assemble }
-
-// Sends 20 for a reading of 10, which should have been 37.
-fn routine() -> Firmware {
-  Firmware(assemble([
-    Op.input.encode(1),           // 0
-    Op.set.encode(2, n: 2),       // 1
-    Op.multiply.encode(1, 2),     // 3
-    Op.add_n.encode(1, 1, n: 0),  // 4
-    Op.output.encode(1),          // 6
-    Op.jump.encode(n: 0),         // 7
-  ]))
-}
-
-// It has addresses 1 to 5, but changes only words 2 and 5.
-const fix = Correction {
-  address: 1,
-  words: Op.set.encode(2, n: 3) + Op.multiply.encode(1, 2) + Op.add_n.encode(1, 1, n: 7),
-}
-
-fn start_reading(edit machine: Machine, instructions: Size) {
-  machine.feed([10])
-  _ = machine.run(instructions)
-}
+import patchrom { Correction, Firmware, Hardware, Machine, Op, Plan, assemble }
+import ./fixtures { nop_at, routine, start_reading, valve }
 
 test "a routine isn't corrected halfway through, and is once it has ended" {
-  var machine = Machine(routine())
+  var machine = Machine(valve())
   start_reading(edit machine, 3)
-  plan = Plan(routine(), [fix])
+  plan = Plan(valve(), [routine])
   expect machine.install(plan) fails :inside_correction(4)
-  expect machine.plan == Plan.empty(routine())
+  expect machine.plan == Plan.empty(valve())
 
   report = machine.run(99)
   expect report.outputs == [20] and report.stop == :needs_input
@@ -55,13 +33,13 @@ test "a correction's operand isn't run as an instruction" {
 test "a correction isn't guarded at its first word, or after its last" {
   cases: List<(Size, u16, Bool, u16)> = [(1, 1, true, 37), (2, 3, false, 20), (4, 6, true, 20)]
   for (instructions, pc, is_installed, sent) in cases {
-    var machine = Machine(routine())
+    var machine = Machine(valve())
     start_reading(edit machine, instructions)
     expect machine.pc() == pc
     if is_installed {
-      machine.install(Plan(routine(), [fix]))
+      machine.install(Plan(valve(), [routine]))
     } else {
-      expect machine.install(Plan(routine(), [fix])) fails :inside_correction(3)
+      expect machine.install(Plan(valve(), [routine])) fails :inside_correction(3)
     }
 
     expect machine.run(99).outputs == [sent]
@@ -69,32 +47,32 @@ test "a correction isn't guarded at its first word, or after its last" {
 }
 
 test "a correction that's under way can't be taken out, but can be kept while another goes in" {
-  var machine = Machine(routine())
-  machine.install(Plan(routine(), [fix]))
+  var machine = Machine(valve())
+  machine.install(Plan(valve(), [routine]))
   start_reading(edit machine, 3)
-  expect machine.install(Plan.empty(routine())) fails :inside_correction(4)
+  expect machine.install(Plan.empty(valve())) fails :inside_correction(4)
 
-  machine.install(Plan(routine(), [fix, Correction { address: 6, words: Op.output.encode(2) }]))
+  machine.install(Plan(valve(), [routine, Correction { address: 6, words: Op.output.encode(2) }]))
   expect machine.run(99).outputs == [3]
 }
 
 test "separate corrections aren't guarded as one, even if they share a diversion" {
-  var machine = Machine(routine(), Hardware { comparators: 1 })
+  var machine = Machine(valve(), Hardware { comparators: 1 })
   start_reading(edit machine, 3)
   halves = [Correction { address: 2, words: [3] }, Correction { address: 5, words: [7] }]
-  machine.install(Plan(routine(), halves, machine.hardware))
+  machine.install(Plan(valve(), halves, machine.hardware))
 
   report = machine.run(99)
   expect report.outputs == [27] and report.added_cycles == 2 and report.spare_words_used == 4
 }
 
 test "other firmware and too little hardware are reported first, and can't be forced" {
-  var machine = Machine(routine(), Hardware { comparators: 1 })
+  var machine = Machine(valve(), Hardware { comparators: 1 })
   start_reading(edit machine, 3)
-  longer = Firmware(assemble([routine().words, Op.halt.encode()]))
+  longer = Firmware(assemble([valve().words, Op.halt.encode()]))
   force = each(false, true)
-  expect machine.install(Plan(routine(), [fix]), force) fails :exceeds_hardware
-  expect machine.install(Plan(longer, [fix]), force) fails :other_firmware
+  expect machine.install(Plan(valve(), [routine]), force) fails :exceeds_hardware
+  expect machine.install(Plan(longer, [routine]), force) fails :other_firmware
 }
 
 test "a machine that's stuck inside a correction takes it only by force" {
@@ -140,10 +118,10 @@ test "README.md shows the install_at that's tested here" {
 }
 
 test "running on and trying again installs at the address that's given, and loses no output" {
-  var machine = Machine(routine()), outputs = List<u16>()
+  var machine = Machine(valve()), outputs = List<u16>()
   start_reading(edit machine, 2)
-  with_output = Correction { ..fix, words: fix.words + Op.output.encode(1) }
-  expect install_at(edit machine, Plan(routine(), [with_output]), 7, edit outputs)
+  with_output = Correction { ..routine, words: routine.words + Op.output.encode(1) }
+  expect install_at(edit machine, Plan(valve(), [with_output]), 7, edit outputs)
   expect machine.pc() == 7 and outputs == [20]
 
   machine.feed([10])
@@ -161,20 +139,20 @@ test "trying again gives up on a machine that halts, waits or loops inside the c
 }
 
 test "a machine that waits in added code gets to the safe address only once it's fed" {
-  var machine = Machine(routine()), outputs = List<u16>()
-  with_nop = Plan.with_insertions(routine(), [], [Insertion { address: 0, words: Op.nop.encode() }])
+  var machine = Machine(valve()), outputs = List<u16>()
+  with_nop = Plan.with_insertions(valve(), [], [nop_at(0)])
   machine.install(with_nop)
   expect machine.run(99).stop == :needs_input and machine.pc() == 10
-  expect not install_at(edit machine, Plan.empty(routine()), 0, edit outputs)
+  expect not install_at(edit machine, Plan.empty(valve()), 0, edit outputs)
   expect machine.plan == with_nop
 
   machine.feed([10])
-  expect install_at(edit machine, Plan.empty(routine()), 0, edit outputs)
-  expect outputs == [20] and machine.pc() == 0 and machine.plan == Plan.empty(routine())
+  expect install_at(edit machine, Plan.empty(valve()), 0, edit outputs)
+  expect outputs == [20] and machine.pc() == 0 and machine.plan == Plan.empty(valve())
 }
 
-// The same routine, but it calls another to multiply.
-fn calling_routine() -> Firmware {
+// The valve's firmware, but with a call to do the multiplying.
+fn calling_valve() -> Firmware {
   Firmware(assemble([
     Op.input.encode(1),           // 0
     Op.set.encode(2, n: 2),       // 1
@@ -187,15 +165,15 @@ fn calling_routine() -> Firmware {
   ]))
 }
 
-const calling_fix = Correction {
+const calling_routine = Correction {
   address: 1,
   words: Op.set.encode(2, n: 3) + Op.call.encode(15, n: 10) + Op.add_n.encode(1, 1, n: 7),
 }
 
 test "trying again doesn't install inside a call that the correction makes" {
-  var machine = Machine(calling_routine()), outputs = List<u16>()
+  var machine = Machine(calling_valve()), outputs = List<u16>()
   start_reading(edit machine, 2)
-  expect install_at(edit machine, Plan(calling_routine(), [calling_fix]), 0, edit outputs)
+  expect install_at(edit machine, Plan(calling_valve(), [calling_routine]), 0, edit outputs)
   expect machine.pc() == 0 and outputs == [20]
 
   machine.feed([10])
@@ -203,7 +181,7 @@ test "trying again doesn't install inside a call that the correction makes" {
 }
 
 test "wherever trying again starts, each reading gets the old image's answer or the new one's" {
-  (firmware, whole) = each((routine(), fix), (calling_routine(), calling_fix))
+  (firmware, whole) = each((valve(), routine), (calling_valve(), calling_routine))
   word_by_word = List.filled_by(whole.words.size, i => Correction {
     address: u16(whole.address + i),
     words: [whole.words[i]],
