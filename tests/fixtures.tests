@@ -26,6 +26,9 @@ pub fn valve_image() -> List<u8> {
 
 pub fn valve() -> Firmware { Firmware(valve_image()) }
 
+// Makes the valve send three times each reading.
+pub const triple = Correction { address: 2, words: [3] }
+
 // Makes the valve send 37 for a reading of 10. It has addresses 1 to 5, but changes only 2 and 5.
 pub const routine = Correction {
   address: 1,

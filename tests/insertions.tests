@@ -4,9 +4,7 @@ import patchrom {
   BadCorrection, BadInsertion, Correction, Diversion, DoesNotFit, Firmware, Hardware, Insertion,
   Machine, Op, Plan, Report, Substitution, assemble,
 }
-import ./fixtures { cap, echo, jump, nop_at, nops, valve, valve_image }
-
-const triple = Correction { address: 2, words: [3] }
+import ./fixtures { cap, echo, jump, nop_at, nops, triple, valve, valve_image }
 
 fn run_capped(hardware: Hardware) -> Report {
   patchrom.run_with_insertions(valve_image(), [], [cap], [10, 60], 99, hardware)
@@ -256,93 +254,4 @@ test "an insertion that ends mid-instruction takes the first moved word as its o
   half_a_set = Insertion { address: 6, words: Op.set.encode(3)[..1] }
   report = patchrom.run_with_insertions(valve_image(), [], [half_a_set], [10], 99)
   expect report.outputs.is_empty() and report.stop == :needs_input
-}
-
-fn plan_of(corrections: [Correction], insertions: [Insertion]) -> Plan {
-  Plan.with_insertions(valve(), corrections, insertions)
-}
-
-// Returns a machine with this plan that's this many instructions into a reading of 60.
-fn partway(plan: Plan, instructions: Size) -> Machine {
-  var machine = Machine(valve())
-  machine.install(plan)
-  machine.feed([60])
-  _ = machine.run(instructions)
-  machine
-}
-
-test "an insertion goes in at its address, but not between its moved instructions" {
-  var machine = partway(Plan.empty(valve()), 4)
-  expect machine.pc() == 6
-  machine.install(plan_of([], [cap]))
-  expect machine.run(99).outputs == [100]
-
-  machine = partway(Plan.empty(valve()), 5)
-  expect machine.install(plan_of([], [cap])) fails :inside_correction(7)
-}
-
-test "added code that the machine is in can be kept, but not removed or led to differently" {
-  var machine = partway(plan_of([], [cap]), 5)
-  expect machine.pc() == 9
-  expect machine.install(Plan.empty(valve())) fails :inside_correction(9)
-
-  offset = Correction { address: 4, words: Op.add_n.encode(1, 1, n: 7) + Op.output.encode(1) }
-  expect machine.install(plan_of([offset], [cap])) fails :inside_correction(9)
-
-  machine.install(plan_of([triple], [cap]))
-  report = machine.run(99)
-  expect report.outputs == [100] and report.stop == :needs_input
-  machine.install(Plan.empty(valve()))
-}
-
-test "a machine that's forced out of its added code faults" {
-  var machine = partway(plan_of([], [cap]), 5)
-  machine.install(Plan.empty(valve()), force: true)
-  expect machine.run(99).stop == :fault(:outside_rom(9))
-
-  // It's at the first word of the cap's code, which would appear.
-  expect machine.install(plan_of([], [cap])) fails :inside_correction(9)
-}
-
-test "an insertion at a lower address moves the added code that the machine is in" {
-  var machine = partway(plan_of([], [cap]), 6)
-  expect machine.install(plan_of([], [cap, nop_at(1)])) fails :inside_correction(11)
-
-  machine = partway(plan_of([], [nop_at(1)]), 2)
-  expect machine.pc() == 9
-  machine.install(plan_of([], [cap, nop_at(1)]))
-  expect machine.run(99).outputs == [100]
-}
-
-test "a correction of a moved word changes when the added code does" {
-  // The correction's own words read the same with either cap.
-  to_output = Correction { address: 3, words: valve().words[3..7] }
-  lower = Insertion { ..cap, words: Op.set.encode(3, n: 90) + cap.words[2..] }
-  var machine = partway(plan_of([to_output], [cap]), 3)
-  expect machine.install(plan_of([], [lower])) fails :inside_correction(4)
-
-  machine = partway(plan_of([], [cap]), 3)
-  expect machine.install(plan_of([to_output], [lower])) fails :inside_correction(4)
-
-  // This one stops short of the moved words.
-  machine.install(plan_of([Correction { ..to_output, words: to_output.words[..3] }], [lower]))
-  expect machine.run(99).outputs == [90]
-}
-
-test "a correction doesn't take in the added code of the other plan" {
-  from_third_word = Correction { address: 5, words: valve().words[5..7] }
-  var machine = partway(plan_of([from_third_word], []), 4)
-  expect machine.install(plan_of([from_third_word], [nop_at(3)])) fails :inside_correction(6)
-  machine.install(plan_of([], [nop_at(3)]))
-}
-
-test "a return address in added code isn't seen" {
-  rom = Firmware(assemble([Op.nop.encode(), Op.halt.encode(), Op.jump_to.encode(15)]))
-  var machine = Machine(rom)
-  machine.install(
-    Plan.with_insertions(rom, [], [Insertion { address: 0, words: Op.call.encode(15, n: 2) }])
-  )
-  _ = machine.run(2)
-  machine.install(Plan.empty(rom))
-  expect machine.run(9).stop == :fault(:outside_rom(5))
 }

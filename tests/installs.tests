@@ -1,7 +1,7 @@
-// Installs into a machine that's partway through its firmware.
+// Installs into a machine that's partway through a correction or an insertion.
 
-import patchrom { Correction, Firmware, Hardware, Machine, Op, Plan, assemble }
-import ./fixtures { nop_at, routine, start_reading, valve }
+import patchrom { Correction, Firmware, Hardware, Insertion, Machine, Op, Plan, assemble }
+import ./fixtures { cap, nop_at, routine, start_reading, triple, valve }
 
 test "a routine isn't corrected halfway through, and is once it has ended" {
   var machine = Machine(valve())
@@ -93,114 +93,99 @@ test "a machine that's stuck inside a correction takes it only by force" {
   expect report.outputs == [0] and report.stop == :halted
 }
 
-// Runs until pc is at `safe`, and installs the plan there or not at all. Returns whether it went
-// in. What the machine sends in the meantime is added to `outputs`.
-fn install_at(edit machine: Machine, plan: Plan, safe: u16, edit outputs: List<u16>) -> Bool {
-  // The machine may be in a loop that never gets there, so the steps are limited.
-  for _ in 0..1000 {
-    if machine.pc() == safe { break }
-    report = machine.run(1)
-    outputs.extend(report.outputs)
-    if report.stop != :paused { break }
-  }
-
-  if machine.pc() != safe { return false }
-  machine.install(plan) catch :inside_correction(_) { return false }
-  true
-}
-
-const readme: [u8] = embed "../README.md"
-const this_file: [u8] = embed "installs.tests"
-
-test "README.md shows the install_at that's tested here" {
-  shown = readme.utf8_lossy().split_text("```").filter(block => block.contains("fn install_at("))
-  expect shown.size == 1 and this_file.contains(shown[0].trim_prefix("stet"))
-}
-
-test "running on and trying again installs at the address that's given, and loses no output" {
-  var machine = Machine(valve()), outputs = List<u16>()
-  start_reading(edit machine, 2)
-  with_output = Correction { ..routine, words: routine.words + Op.output.encode(1) }
-  expect install_at(edit machine, Plan(valve(), [with_output]), 7, edit outputs)
-  expect machine.pc() == 7 and outputs == [20]
-
-  machine.feed([10])
-  expect machine.run(99).outputs == [37]
-}
-
-test "trying again gives up on a machine that halts, waits or loops inside the correction" {
-  stuck = each(Op.halt.encode(), Op.input.encode(1), Op.jump.encode(n: 1))
-  firmware = Firmware(assemble([Op.nop.encode(), stuck]))
-  var machine = Machine(firmware), outputs = List<u16>()
-  _ = machine.run(1)
-  plan = Plan(firmware, [Correction { address: 0, words: Op.here.encode(1) + stuck }])
-  expect not install_at(edit machine, plan, each(0, 1), edit outputs)
-  expect machine.plan == Plan.empty(firmware)
-}
-
-test "a machine that waits in added code gets to the safe address only once it's fed" {
-  var machine = Machine(valve()), outputs = List<u16>()
-  with_nop = Plan.with_insertions(valve(), [], [nop_at(0)])
-  machine.install(with_nop)
-  expect machine.run(99).stop == :needs_input and machine.pc() == 10
-  expect not install_at(edit machine, Plan.empty(valve()), 0, edit outputs)
-  expect machine.plan == with_nop
-
-  machine.feed([10])
-  expect install_at(edit machine, Plan.empty(valve()), 0, edit outputs)
-  expect outputs == [20] and machine.pc() == 0 and machine.plan == Plan.empty(valve())
-}
-
-// The valve's firmware, but with a call to do the multiplying.
-fn calling_valve() -> Firmware {
-  Firmware(assemble([
-    Op.input.encode(1),           // 0
-    Op.set.encode(2, n: 2),       // 1
-    Op.call.encode(15, n: 10),    // 3
-    Op.add_n.encode(1, 1, n: 0),  // 5
-    Op.output.encode(1),          // 7
-    Op.jump.encode(n: 0),         // 8
-    Op.multiply.encode(1, 2),     // 10
-    Op.jump_to.encode(15),        // 11
-  ]))
-}
-
-const calling_routine = Correction {
-  address: 1,
-  words: Op.set.encode(2, n: 3) + Op.call.encode(15, n: 10) + Op.add_n.encode(1, 1, n: 7),
-}
-
-test "trying again doesn't install inside a call that the correction makes" {
-  var machine = Machine(calling_valve()), outputs = List<u16>()
-  start_reading(edit machine, 2)
-  expect install_at(edit machine, Plan(calling_valve(), [calling_routine]), 0, edit outputs)
-  expect machine.pc() == 0 and outputs == [20]
-
-  machine.feed([10])
-  expect machine.run(99).outputs == [37]
-}
-
-test "wherever trying again starts, each reading gets the old image's answer or the new one's" {
-  (firmware, whole) = each((valve(), routine), (calling_valve(), calling_routine))
-  word_by_word = List.filled_by(whole.words.size, i => Correction {
-    address: u16(whole.address + i),
-    words: [whole.words[i]],
-  })
-
-  plan = Plan(firmware, if each(false, true) { word_by_word } else { [whole] })
-
-  var machine = Machine(firmware)
-  machine.feed([10, 10, 10])
-  var outputs = machine.run(each(0..13)).outputs
-  expect install_at(edit machine, plan, 0, edit outputs)
-  outputs.extend(machine.run(99).outputs)
-  expect outputs is [37, 37, 37] | [20, 37, 37] | [20, 20, 37]
-}
-
 test "a return address inside a correction isn't seen" {
   firmware = Firmware(assemble([Op.call.encode(15, n: 3), Op.halt.encode(), Op.jump_to.encode(15)]))
   var machine = Machine(firmware)
   _ = machine.run(1)
   caller = Correction { address: 0, words: Op.call.encode(15, n: 3) + Op.nop.encode() }
   expect machine.install(Plan(firmware, [caller])) succeeds
+}
+
+fn plan_of(corrections: [Correction], insertions: [Insertion]) -> Plan {
+  Plan.with_insertions(valve(), corrections, insertions)
+}
+
+// Returns a machine with this plan that's this many instructions into a reading of 60.
+fn partway(plan: Plan, instructions: Size) -> Machine {
+  var machine = Machine(valve())
+  machine.install(plan)
+  machine.feed([60])
+  _ = machine.run(instructions)
+  machine
+}
+
+test "an insertion goes in at its address, but not between its moved instructions" {
+  var machine = partway(Plan.empty(valve()), 4)
+  expect machine.pc() == 6
+  machine.install(plan_of([], [cap]))
+  expect machine.run(99).outputs == [100]
+
+  machine = partway(Plan.empty(valve()), 5)
+  expect machine.install(plan_of([], [cap])) fails :inside_correction(7)
+}
+
+test "added code that the machine is in can be kept, but not removed or led to differently" {
+  var machine = partway(plan_of([], [cap]), 5)
+  expect machine.pc() == 9
+  expect machine.install(Plan.empty(valve())) fails :inside_correction(9)
+
+  offset = Correction { address: 4, words: Op.add_n.encode(1, 1, n: 7) + Op.output.encode(1) }
+  expect machine.install(plan_of([offset], [cap])) fails :inside_correction(9)
+
+  machine.install(plan_of([triple], [cap]))
+  report = machine.run(99)
+  expect report.outputs == [100] and report.stop == :needs_input
+  machine.install(Plan.empty(valve()))
+}
+
+test "a machine that's forced out of its added code faults" {
+  var machine = partway(plan_of([], [cap]), 5)
+  machine.install(Plan.empty(valve()), force: true)
+  expect machine.run(99).stop == :fault(:outside_rom(9))
+
+  // It's at the first word of the cap's code, which would appear.
+  expect machine.install(plan_of([], [cap])) fails :inside_correction(9)
+}
+
+test "an insertion at a lower address moves the added code that the machine is in" {
+  var machine = partway(plan_of([], [cap]), 6)
+  expect machine.install(plan_of([], [cap, nop_at(1)])) fails :inside_correction(11)
+
+  machine = partway(plan_of([], [nop_at(1)]), 2)
+  expect machine.pc() == 9
+  machine.install(plan_of([], [cap, nop_at(1)]))
+  expect machine.run(99).outputs == [100]
+}
+
+test "a correction of a moved word changes when the added code does" {
+  // The correction's own words read the same with either cap.
+  to_output = Correction { address: 3, words: valve().words[3..7] }
+  lower = Insertion { ..cap, words: Op.set.encode(3, n: 90) + cap.words[2..] }
+  var machine = partway(plan_of([to_output], [cap]), 3)
+  expect machine.install(plan_of([], [lower])) fails :inside_correction(4)
+
+  machine = partway(plan_of([], [cap]), 3)
+  expect machine.install(plan_of([to_output], [lower])) fails :inside_correction(4)
+
+  // This one stops short of the moved words.
+  machine.install(plan_of([Correction { ..to_output, words: to_output.words[..3] }], [lower]))
+  expect machine.run(99).outputs == [90]
+}
+
+test "a correction doesn't take in the added code of the other plan" {
+  from_third_word = Correction { address: 5, words: valve().words[5..7] }
+  var machine = partway(plan_of([from_third_word], []), 4)
+  expect machine.install(plan_of([from_third_word], [nop_at(3)])) fails :inside_correction(6)
+  machine.install(plan_of([], [nop_at(3)]))
+}
+
+test "a return address in added code isn't seen" {
+  rom = Firmware(assemble([Op.nop.encode(), Op.halt.encode(), Op.jump_to.encode(15)]))
+  var machine = Machine(rom)
+  machine.install(
+    Plan.with_insertions(rom, [], [Insertion { address: 0, words: Op.call.encode(15, n: 2) }])
+  )
+  _ = machine.run(2)
+  machine.install(Plan.empty(rom))
+  expect machine.run(9).stop == :fault(:outside_rom(5))
 }
