@@ -7,8 +7,8 @@ import patchrom {
 }
 import random
 import ./fixtures { nop }
-import ./plain_image { plain_image, words_fetched }
-import ./plain_patches { Patched, random_patch, rom, size, would_tear }
+import ./plain_image { words_fetched }
+import ./plain_patches { PatchSet, before_insertions, random_corrections, rom, size, would_tear }
 
 const here: u16 = 0x0c00
 
@@ -16,27 +16,22 @@ fn words_given(corrections: [Correction], address: Int) -> Set<u16> {
   Set.of(corrections.filter_map(one => one.words.get(address - one.address)))
 }
 
-// Returns the patches with these added, and with the image as it is before any insertions.
-fn Patched.plus(self, corrections: [Correction], insertions: [Insertion]) -> Patched {
-  var next = Patched {
-    corrections: corrections + @corrections,
-    insertions: insertions + @insertions,
-  }
-
-  for edit one in next.corrections {
+// Returns the patches with these added. Their words overrule those of the installed corrections.
+fn PatchSet.plus(self, corrections: [Correction], insertions: [Insertion]) -> PatchSet {
+  var all_corrections = corrections + @corrections
+  for edit one in all_corrections {
     for i in 0..one.words.size {
       for word in words_given(corrections, one.address + i) { one.words[i] = word }
-      next.words[one.address + i] = one.words[i]
     }
   }
 
-  next
+  PatchSet(all_corrections, insertions + @insertions, @finished.places)
 }
 
 // Returns the position of the lowest insertion whose word is changed by a correction from before
 // it.
-fn Patched.lowest_run_into(self, corrections: [Correction]) -> Int? {
-  words = @plus([], []).words
+fn PatchSet.lowest_run_into(self, corrections: [Correction]) -> Int? {
+  words = before_insertions(@corrections)
   for address in 0..size + 1 {
     from_before = corrections.filter(one => one.address < address)
     if words_given(from_before, address).any(word => word != words[address])
@@ -62,11 +57,11 @@ type Outcome =
 fn add_at_random(seed: Int) -> List<Outcome> {
   var rng = random.new(seed), outcomes = List<Outcome>()
   hardware = Hardware { comparators: 1, spare_words: 24, longest_diversion: 256 }
-  var machine = Machine(Firmware(assemble([rom])), hardware), installed = Patched {}
+  var machine = Machine(Firmware(assemble([rom])), hardware), installed = PatchSet([], [])
   for _ in 0..15 {
     _ = machine.run(rng.below(4))
-    var corrections = random_patch(edit rng).corrections
-    if rng.below(4) == 0 { corrections += random_patch(edit rng).corrections }
+    var corrections = random_corrections(edit rng)
+    if rng.below(4) == 0 { corrections += random_corrections(edit rng) }
 
     // A `here` does no harm where it is, but it takes two words once it's moved.
     if not installed.insertions.is_empty() and rng.below(3) == 0 {
@@ -82,13 +77,12 @@ fn add_at_random(seed: Int) -> List<Outcome> {
     force = rng.below(4) == 0
     pc = machine.pc()
     earlier = copy machine.plan
-    corrected = installed.plus(corrections, insertions)
-    image = plain_image(corrected.words, corrected.insertions, installed.places)
-    next = Patched { ..corrected, words: image.words, places: image.places }
+    next = installed.plus(corrections, insertions)
+    image = next.finished
 
     // The one comparator has to reach from the first changed word to the last.
-    addresses = List.filled_by(next.words.size, at => at)
-    changed = addresses.filter(at => rom.get(at) != next.words[at])
+    addresses = List.filled_by(image.words.size, at => at)
+    changed = addresses.filter(at => rom.get(at) != image.words[at])
     reach = if changed.is_empty() { 0 } else { changed[changed.size - 1] - changed[0] + 1 }
 
     outcome: Outcome = if addresses.any(at => words_given(corrections, at).size > 1) {
@@ -121,7 +115,7 @@ fn add_at_random(seed: Int) -> List<Outcome> {
     expect outcome is :added | :overruled | :forced or machine.plan == earlier
     expect machine.plan.corrections == installed.corrections
     expect machine.plan.insertions == installed.insertions
-    expect words_fetched(machine.plan) == installed.words and machine.pc() == pc
+    expect words_fetched(machine.plan) == installed.finished.words and machine.pc() == pc
     outcomes.push(outcome)
   }
 

@@ -4,22 +4,20 @@ import patchrom { Firmware, Hardware, Insertion, Machine, Plan, Refusal, assembl
 import random { Rng }
 import ./fixtures { nop }
 import ./plain_image { plain_image }
-import ./plain_patches { Patched, random_patch, rom, size, would_tear }
+import ./plain_patches { PatchSet, before_insertions, random_corrections, rom, size, would_tear }
 
 // Half the time it starts from the installed insertions, so that added code often stays as it was.
-fn Patched.add_insertions(edit self, edit rng: Rng, installed: Patched) {
-  if rng.below(2) == 0 { @insertions = installed.insertions }
+fn random_insertions(edit rng: Rng, corrected: [u16], installed: [Insertion]) -> List<Insertion> {
+  var insertions = List<Insertion>()
+  if rng.below(2) == 0 { insertions.extend(installed) }
   for _ in 0..rng.below(3) {
     words = List.filled_by(rng.below(3), _ => nop + u16(rng.below(2)))
-    insertions = @insertions + [Insertion { address: u16(rng.below(size + 1)), words }]
-    if insertions.size <= 2 and plain_image(@words, insertions).faults.is_empty() {
-      @insertions = insertions
-    }
+    longer = insertions + [Insertion { address: u16(rng.below(size + 1)), words }]
+    if longer.size <= 2 and plain_image(corrected, longer).faults.is_empty() { insertions = longer }
   }
 
-  if not @insertions.is_empty() and rng.below(4) == 0 { @insertions[0].words.reverse() }
-  image = plain_image(@words, @insertions)
-  (@words, @places) = (image.words, image.places)
+  if not insertions.is_empty() and rng.below(4) == 0 { insertions[0].words.reverse() }
+  insertions
 }
 
 data Tally {
@@ -34,13 +32,19 @@ data Tally {
 fn install_at_random(seed: Int, edit tally: Tally, inserts: Bool = false) {
   var rng = random.new(seed)
   firmware = Firmware(assemble([rom]))
-  var machine = Machine(firmware, Hardware { comparators: 2 }), installed = Patched {}
+  var machine = Machine(firmware, Hardware { comparators: 2 }), installed = PatchSet([], [])
   for _ in 0..30 {
     _ = machine.run(rng.below(4))
-    var next = random_patch(edit rng)
-    if inserts { next.add_insertions(edit rng, installed) }
+    corrections = random_corrections(edit rng)
+    insertions: List<Insertion> = if inserts {
+      random_insertions(edit rng, before_insertions(corrections), installed.insertions)
+    } else {
+      []
+    }
+
+    next = PatchSet(corrections, insertions)
     hardware = Hardware { comparators: 1 + rng.below(3) }
-    plan = Plan.with_insertions(firmware, next.corrections, next.insertions, hardware)
+    plan = Plan.with_insertions(firmware, corrections, insertions, hardware)
     force = rng.below(4) == 0
     pc = machine.pc()
     earlier = copy machine.plan
@@ -58,8 +62,9 @@ fn install_at_random(seed: Int, edit tally: Tally, inserts: Bool = false) {
     } else {
       machine.install(plan, force)
       expect machine.plan == plan
-      if not force and installed.places.first_where(place => place.added.has(pc)) is some(place) {
-        expect place.added.all(at => next.words.get(at) == installed.words[at])
+      if not force
+          and installed.finished.places.first_where(place => place.added.has(pc)) is some(place) {
+        expect place.added.all(at => next.finished.words.get(at) == installed.finished.words[at])
         tally.kept_added_code += 1
       }
 
