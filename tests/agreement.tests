@@ -25,6 +25,23 @@ fn expect_same_run(
   report
 }
 
+// `patched` has the machine's patch registers, and has to agree in everything. `corrected` has no
+// patches but the corrected image as its ROM, and has to agree in all but timing.
+fn expect_run_as_corrected(
+  edit machine: Machine,
+  edit patched: PlainMachine,
+  edit corrected: PlainMachine,
+  max_instructions: Size,
+) -> Report {
+  report = expect_same_run(edit machine, edit patched, max_instructions)
+  cycles = report.cycles - report.added_cycles
+  expect corrected.run(max_instructions)
+    == Report { ..report, cycles, added_cycles: 0, spare_words_used: 0 }
+  expect corrected.pc == patched.pc and corrected.registers == patched.registers
+  expect corrected.ram == patched.ram
+  report
+}
+
 test "every instruction agrees with the plain machine on awkward values" {
   values: List<u16> = [0, 1, 7, 15, 16, 0x8000, 0xffff]
   for op in Op.all {
@@ -89,9 +106,7 @@ fn random_hardware(edit rng: Rng) -> Hardware {
 
 data Tally { installed: Int = 0, refused: Int = 0, instructions: Int = 0, added_cycles: Int = 0 }
 
-// Patches a running machine again and again. One plain machine is given the same patch registers,
-// and has to agree in everything. Another has no patches, but has its whole ROM swapped for the
-// corrected image, and has to agree in all but timing.
+// Patches a running machine again and again, and keeps the two plain machines up to date with it.
 fn patch_while_running(seed: Int, edit tally: Tally) {
   var rng = random.new(seed)
   rom = random_image(edit rng)
@@ -120,14 +135,7 @@ fn patch_while_running(seed: Int, edit tally: Tally) {
     patched.inputs.extend(inputs)
     corrected.inputs.extend(inputs)
 
-    max_instructions = rng.below(30)
-    report = expect_same_run(edit machine, edit patched, max_instructions)
-    cycles = report.cycles - report.added_cycles
-    expect corrected.run(max_instructions)
-      == Report { ..report, cycles, added_cycles: 0, spare_words_used: 0 }
-
-    expect corrected.pc == patched.pc and corrected.registers == patched.registers
-    expect corrected.ram == patched.ram
+    report = expect_run_as_corrected(edit machine, edit patched, edit corrected, rng.below(30))
     tally.instructions += report.instructions
     tally.added_cycles += report.added_cycles
   }
@@ -193,9 +201,7 @@ fn random_insertion(edit rng: Rng) -> Insertion {
   Insertion { address, words, local }
 }
 
-// Returns the flaw if the insertions are refused. Otherwise the chip has to agree in everything
-// with a plain machine that has the same patch registers, and in all but timing with one that has
-// the plain image as its ROM.
+// Returns the flaw if the insertions are refused. Otherwise the chip has to run the plain image.
 fn insert_at_random(seed: Int, edit tally: Tally) -> InsertionFlaw? {
   var rng = random.new(seed)
   rom = random_image(edit rng)
@@ -224,13 +230,7 @@ fn insert_at_random(seed: Int, edit tally: Tally) -> InsertionFlaw? {
   var corrected = PlainMachine { rom: image.words, inputs }
   machine.feed(inputs)
   for _ in 0..10 {
-    max_instructions = rng.below(20)
-    report = expect_same_run(edit machine, edit patched, max_instructions)
-    cycles = report.cycles - report.added_cycles
-    expect corrected.run(max_instructions)
-      == Report { ..report, cycles, added_cycles: 0, spare_words_used: 0 }
-    expect corrected.pc == patched.pc and corrected.registers == patched.registers
-    expect corrected.ram == patched.ram
+    report = expect_run_as_corrected(edit machine, edit patched, edit corrected, rng.below(20))
     tally.added_cycles += report.added_cycles
   }
 
