@@ -76,6 +76,17 @@ test "an addition regroups earlier fixes, if there's the spare memory" {
   expect run_on(edit small, [10]).outputs == [30]
 }
 
+test "a word that's put back frees its comparator for the same addition" {
+  var machine = Machine(valve(), Hardware { comparators: 1, spare_words: 0 })
+  machine.add([fix(2, [3])])
+  expect machine.add([fix(5, [7])]) fails DoesNotFit.needs_spare_words(4)
+
+  machine.add([fix(5, [7]), fix(2, [2])])
+  expect machine.plan.registers == [substitute(5, 7)]
+  report = run_on(edit machine, [10])
+  expect report.outputs == [27] and report.cycles == 9 and report.added_cycles == 0
+}
+
 test "an installed insertion stays, and the plan can go into another chip" {
   var machine = patched([], [cap])
   machine.add([fix(2, [3])])
@@ -142,6 +153,23 @@ test "the program keeps its place, registers, RAM and queued inputs" {
   machine.add([fix(5, [7])])
   expect machine.pc() == 4 and machine.register(1) == 20 and machine.ram(0) == 10
   expect machine.run(99).outputs == [27, 47]
+}
+
+test "an insertion at the instruction that faulted revives the machine, with no force" {
+  var machine = Machine(Firmware(assemble([
+    Op.input.encode(1),
+    Op.input.encode(2),
+    Op.divide.encode(1, 2),
+    Op.output.encode(1),
+    jump(0),
+  ])))
+
+  machine.feed([10, 0])
+  expect machine.run(99).stop == :fault(:divide_by_zero) and machine.pc() == 2
+
+  at_least_one = Op.if_unequal.encode(2, 0, n: 4) + Op.set.encode(2, n: 1)
+  machine.add([], [Insertion { address: 2, words: at_least_one, local: [1] }])
+  expect run_on(edit machine, [12, 4]).outputs == [10, 3]
 }
 
 test "a routine that's under way isn't overruled unless that's forced, but can be added beside" {
@@ -331,6 +359,23 @@ test "new code doesn't stop the last installed code from changing length" {
   expect starts(machine.plan) == [9, 15]
 }
 
+test "new code follows straight on from installed code that gets shorter" {
+  var machine = patched([], [cap])
+  machine.add([fix(7, Op.halt.encode())], [echo])
+  expect starts(machine.plan) == [18, 9] and machine.plan.image_size == 23
+
+  machine.feed([60])
+  report = machine.run(99)
+  expect report.outputs == [60, 100] and report.stop == :halted and machine.pc() == 15
+}
+
+test "installed code may move other instructions if it keeps its length" {
+  var machine = patched([], [echo, cap])
+  machine.add([fix(1, Op.move.encode(2, 1) + Op.nop.encode())])
+  expect starts(machine.plan) == [9, 14]
+  expect run_on(edit machine, [7, 20]).outputs == [7, 49, 20, 100]
+}
+
 test "of several changes of length, the first by address is named, even if they cancel out" {
   var machine = patched([], [cap])
   machine.add([], [echo, nop_at(4)])
@@ -347,6 +392,17 @@ test "a change of length is reported after any other bad insertion, and before t
   expect refusal(edit machine, [lengthens_echo], [too_long]) == (0, :image_too_large)
   expect refusal(edit machine, [lengthens_echo, fix(4, jump(7))]) == (1, :jump_to_second)
   expect refusal(edit machine, [lengthens_echo], [long]) == (1, :resized)
+}
+
+test "with a change of length, a jump to a second instruction is found in the shifted code" {
+  var machine = patched([], [echo, cap])
+  jumper = Insertion { address: 4, words: jump(7) }
+  wanted = BadInsertion { position: 2, flaw: :jump_to_second, jump_at: 24 }
+  force = each(false, true)
+  expect machine.add([], [jumper], force) fails BadInsertion(bad) and bad == wanted
+  expect machine.add([lengthens_echo], [jumper], force) fails BadInsertion(bad)
+    and bad == BadInsertion { ..wanted, jump_at: 25 }
+  expect run_on(edit machine, [10]).outputs == [10, 20]
 }
 
 fn nops_with(code: [u16], size: Size, insertion: Insertion) -> Machine {

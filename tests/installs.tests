@@ -1,7 +1,7 @@
 // Installs into a machine that's partway through a correction or an insertion.
 
 import patchrom { Correction, Firmware, Hardware, Insertion, Machine, Op, Plan, assemble }
-import ./fixtures { cap, nop_at, routine, start_reading, triple, valve }
+import ./fixtures { cap, echo, nop_at, patched, routine, run_on, start_reading, triple, valve }
 
 test "a routine isn't corrected halfway through, and is once it has ended" {
   var machine = Machine(valve())
@@ -155,6 +155,21 @@ test "an insertion at a lower address moves the added code that the machine is i
   expect machine.pc() == 9
   machine.install(plan_of([], [cap, nop_at(1)]))
   expect machine.run(99).outputs == [100]
+}
+
+test "a plan that's made whole doesn't move an addition's code while the machine is in it" {
+  var machine = patched([], [cap])
+  machine.add([], [echo])
+  machine.feed([60])
+  expect machine.run(8).outputs == [60] and machine.pc() == 9
+
+  whole = plan_of([], [echo, cap])
+  expect machine.install(whole) fails :inside_correction(9)
+  machine.install(machine.plan)
+  expect machine.run(99).outputs == [100]
+
+  machine.install(whole)
+  expect run_on(edit machine, [60]).outputs == [60, 100]
 }
 
 test "a correction of a moved word changes when the added code does" {
