@@ -2,9 +2,10 @@
 // if the model processor had the instruction set wrong. The package's users can't import this file.
 
 import ./core/cpu { Report }
-import ./core/firmware { Correction, Firmware, keeps_whole }
+import ./core/firmware { Correction, Firmware }
 import ./core/grouping { Hardware }
 import ./core/insertion { Insertion, insert }
+import ./core/install_guard { keeps_whole }
 import ./core/isa { RegisterNumber }
 import ./core/machine { Machine, rom_of, state_of }
 import ./core/model

@@ -1,6 +1,6 @@
 // Firmware images, which hold 16-bit words with the high byte first.
 
-import ./insertion { BadInsertion, Detour, Insertion, insert }
+import ./insertion { BadInsertion, Insertion, insert }
 import ./isa { address_count }
 
 // Each case has the image's size in bytes.
@@ -105,58 +105,6 @@ spec fn disagree_at(corrections: [Correction], address: Int) -> Bool {
         and one.words[address - one.address] != other.words[address - other.address]
     }
   }
-}
-
-// Whether each correction that's been begun and not finished at pc reads the same in both images.
-// An insertion counts as a correction of its moved words.
-pub spec fn keeps_whole(
-  corrections: [Correction],
-  detours: [Detour],
-  pc: Int,
-  before: [u16],
-  after: [u16],
-) -> Bool {
-  (every correction in corrections {
-    first = Int(correction.address)
-    keeps_one(first, first + correction.words.size - 1, detours, pc, before, after)
-  })
-    and every detour in detours {
-      keeps_one(detour.address, detour.moved_end - 1, detours, pc, before, after)
-    }
-}
-
-// The same, for a correction of the words from `first` to `last`. It takes in the added code of
-// each insertion that moved one of them.
-spec fn keeps_one(
-  first: Int,
-  last: Int,
-  detours: [Detour],
-  pc: Int,
-  before: [u16],
-  after: [u16],
-) -> Bool {
-  is_in_added_code = any detour in detours {
-    moves_any(detour, first, last) and detour.added_at <= pc < detour.added_end
-  }
-
-  if first < pc <= last or is_in_added_code {
-    reads_the_same(before, after, first, last) and every detour in detours {
-      if moves_any(detour, first, last) {
-        reads_the_same(before, after, detour.added_at, detour.added_end - 1)
-      }
-    }
-  } else {
-    true
-  }
-}
-
-spec fn moves_any(detour: Detour, first: Int, last: Int) -> Bool {
-  max(first, Int(detour.address)) <= min(last, detour.moved_end - 1)
-}
-
-// A word that only one of the images has is different.
-pub spec fn reads_the_same(before: [u16], after: [u16], first: Int, last: Int) -> Bool {
-  every address in first..=last { before.get(address) == after.get(address) }
 }
 
 // Returns the firmware that the chip should have been made with. Corrections may come in any order,

@@ -41,11 +41,6 @@ pub data Detour { position: Size, address: u16, moved_end: Size, added_at: Size,
 
 fn Detour.code_size(self) -> Int { @added_end - @added_at }
 
-// Whether it moved any of the words from `start` up to `end`.
-internal fn Detour.moved_any(self, start: Int, end: Int) -> Bool {
-  start < end and start < @moved_end and @address < end
-}
-
 internal spec fn Detour.is_in_bounds(self, old_size: Int, new_size: Int) -> Bool {
   @address < @moved_end <= old_size <= @added_at < @added_end <= new_size
 }

@@ -1,11 +1,10 @@
 // A chip with its firmware, which can be run a little at a time, and patched between runs.
 
 import ./cpu { Code, Cpu, Report, is_report_of }
-import ./firmware {
-  BadCorrection, Correction, Firmware, are_valid, is_merged, keeps_whole, reads_the_same, run_into,
-}
+import ./firmware { BadCorrection, Correction, Firmware, are_valid, is_merged, run_into }
 import ./grouping { DoesNotFit, Hardware }
 import ./insertion { BadInsertion, Insertion, insert }
+import ./install_guard { is_safe_to_install, reads_the_same, would_tear }
 import ./isa { RegisterNumber }
 import ./model { State }
 import ./plan { Plan }
@@ -46,15 +45,14 @@ pub fn Machine.new(firmware: Firmware, hardware: Hardware = Hardware {}) -> Mach
 }
 
 // Replaces the whole patch set, from the next instruction on. The program keeps its place, its
-// registers, its RAM and its queued inputs. So it's refused if pc is past the first word of a
-// correction that would change, in this plan or the one that's installed. An insertion counts as a
-// correction of its moved words, and a correction of a moved word takes in all of the added code.
-// `force` skips that check alone, and then the program may do what neither image would.
+// registers, its RAM and its queued inputs. So it's refused if pc is partway through a correction
+// or an insertion that would change, as install_guard.stet decides. `force` skips that check alone,
+// and then the program may do what neither image would.
 pub fn Machine.install(edit self, take plan: Plan, force: Bool = false) fails Refusal {
   spec is_same_firmware = old plan.firmware == old @plan.firmware
   spec has_room = (old plan).stays_within(old @hardware)
   spec before = rom_of(old self)
-  spec is_safe = is_safe_to_install(old self, old plan)
+  spec is_safe = is_safe_to_install(old @plan, old plan, old @cpu.pc)
 
   claim succeeds == (is_same_firmware and has_room and (is_safe or force))
   claim if fails { identical(self, old self) } else { @plan == old plan }
@@ -79,9 +77,9 @@ pub fn Machine.install(edit self, take plan: Plan, force: Bool = false) fails Re
 
   code = Code(plan)
   pc = @cpu.pc
-  is_torn =
-    @plan.is_torn_at(pc, @code.words, code.words) or plan.is_torn_at(pc, @code.words, code.words)
-  if is_torn and not force { fail :inside_correction(pc) }
+  if not force and would_tear(@plan, plan, pc, @code.words, code.words) {
+    fail :inside_correction(pc)
+  }
 
   @code = code
   @plan = plan
@@ -135,7 +133,7 @@ pub fn Machine.add(
   claim if rom.merge(corrections, old @plan.corrections) returns all_corrections
       and (old @plan).first_run_into(corrections) is none
       and (old @plan).replanned(all_corrections, insertions, @hardware) returns whole
-      and (force or is_safe_to_install(old self, whole)) {
+      and (force or is_safe_to_install(old @plan, whole, old @cpu.pc)) {
     succeeds and @plan == whole
   } else {
     fails
@@ -215,11 +213,3 @@ pub fn Machine.ram(self, address: u16) -> u16 {
 pub spec fn state_of(machine: Machine) -> State { machine.cpu.state() }
 
 pub spec fn rom_of(machine: Machine) -> [u16] { machine.plan.words_seen() }
-
-// Whether each correction of either plan that the machine is partway through would stay the same.
-spec fn is_safe_to_install(machine: Machine, plan: Plan) -> Bool {
-  before = rom_of(machine)
-  after = plan.words_seen()
-  keeps_whole(machine.plan.corrections, machine.plan.detours, machine.cpu.pc, before, after)
-    and keeps_whole(plan.corrections, plan.detours, machine.cpu.pc, before, after)
-}

@@ -1,8 +1,6 @@
 // Plans: what to load into the patch registers and the spare memory.
 
-import ./firmware {
-  BadCorrection, Correction, Firmware, are_valid, is_corrected, keeps_whole, run_into,
-}
+import ./firmware { BadCorrection, Correction, Firmware, are_valid, is_corrected, run_into }
 import ./grouping { DiversionSize, DoesNotFit, Hardware, Span }
 import ./insertion {
   BadInsertion, Detour, Insertion, Layout, are_detours_of, are_packed, has_own_words, insert,
@@ -359,44 +357,6 @@ internal fn Plan.words_seen(self) -> List<u16> {
   }
 
   words
-}
-
-// Whether going from one ROM to the other changes a correction or an insertion that pc is partway
-// through. One of the two is this plan's.
-internal fn Plan.is_torn_at(self, pc: u16, before: [u16], after: [u16]) -> Bool {
-  require max(before.size, after.size) >= @image_size
-  claim result == not keeps_whole(@corrections, @detours, pc, before, after)
-
-  // These are picked out once, since there may be a great many corrections.
-  entered = @detours.filter(detour => detour.added_at <= pc < detour.added_end)
-  changed = @detours.filter(detour => differ(before, after, detour.added_at, detour.added_end))
-
-  @corrections.any(one => is_torn(one.address, one.end(), pc, entered, changed, before, after))
-    or @detours.any(one => is_torn(one.address, one.moved_end, pc, entered, changed, before, after))
-}
-
-// The same, for the words from `start` up to `end` and the added code that any of them were moved
-// to. `entered` has the detours whose added code pc is in, and `changed` those whose code differs.
-fn is_torn(
-  start: Int,
-  end: Int,
-  pc: u16,
-  entered: [Detour],
-  changed: [Detour],
-  before: [u16],
-  after: [u16],
-) -> Bool {
-  require 0 <= start, end <= max(before.size, after.size)
-
-  (start < pc < end or entered.any(detour => detour.moved_any(start, end)))
-    and (differ(before, after, start, end) or changed.any(detour => detour.moved_any(start, end)))
-}
-
-// A word that appears or disappears is changed.
-fn differ(before: [u16], after: [u16], start: Int, end: Int) -> Bool {
-  require 0 <= start < end <= max(before.size, after.size)
-
-  end > min(before.size, after.size) or before[start..end] != after[start..end]
 }
 
 // Returns whether a fetch from each address is diverted.
