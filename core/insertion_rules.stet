@@ -20,6 +20,15 @@ pub spec fn is_laid_out(
     and keeps_the_rest(image, detours, words)
 }
 
+// What a plan needs to know of an image that these insertions lengthened from `old_size` words.
+internal spec fn Layout.holds(self, insertions: [Insertion], old_size: Int) -> Bool {
+  old_size <= @words.size <= 65_536
+    and (every detour in @detours { detour.is_in_bounds(old_size, @words.size) })
+    and are_detours_of(insertions, @detours)
+    and are_packed(@detours, old_size)
+    and has_own_words(insertions, @detours, @words)
+}
+
 // Whether each insertion has a detour at its address, and those are in order of address.
 pub spec fn are_detours_of(insertions: [Insertion], detours: [Detour]) -> Bool {
   (every position in 0..insertions.size {

@@ -1,7 +1,8 @@
-// Plans: what to load into the patch registers and the spare memory.
+// Plans: what to load into the patch registers and the spare memory, so that a chip shows a
+// finished image. `fit` chooses that, both for a plan that's made whole and for an addition.
 
 import ./firmware { BadCorrection, Correction, Firmware, are_valid, is_corrected, run_into }
-import ./grouping { DiversionSize, DoesNotFit, Hardware, Span }
+import ./grouping { DiversionSize, DoesNotFit, Hardware, Span, is_shortfall }
 import ./insertion {
   BadInsertion, Detour, Insertion, Layout, are_detours_of, are_packed, has_own_words, insert,
   own_word,
@@ -72,41 +73,33 @@ pub fn Plan.new(
   corrections: [Correction],
   hardware: Hardware = Hardware {},
 ) -> Plan fails BadCorrection | DoesNotFit {
+  spec image = firmware.corrected(corrections).words
+
   claim never panics
   claim terminates
   claim if succeeds {
     is_corrected(firmware.words, corrections, result.words_seen())
-      and result.words_seen() == firmware.corrected(corrections).words
   }
 
+  claim if succeeds { result.is_best_for(image, hardware) }
   claim if succeeds {
-    result.stays_within(hardware)
-      and result.firmware == firmware
-      and result.corrections == corrections
-      and result.detours.is_empty()
+    result.is_made_from(firmware, corrections, []) and result.detours.is_empty()
   }
 
   claim if succeeds {
     result == Plan.with_insertions(firmware, corrections, [], hardware)
   }
 
-  // Corrections that can be made to fit are never turned away, and no other choice of addresses for
-  // the comparators would take less spare memory, given that each diversion has its own.
-  claim every rival: List<Span> {
-    if are_valid(corrections, firmware.words.size)
-        and covers_changes(rival, firmware.words, firmware.corrected(corrections).words)
-        and grouping.have_room(rival, hardware) {
-      succeeds and result.spare.size <= grouping.spare_words_of(rival)
-    }
+  // Corrections that can be made to fit are never turned away, and a refusal's reason is true.
+  claim if are_valid(corrections, firmware.words.size)
+      and can_fit(firmware.words, image, hardware) {
+    succeeds
   }
 
   claim (fails BadCorrection) == not are_valid(corrections, firmware.words.size)
   claim if fails BadCorrection(reason) { firmware.corrected(corrections) fails reason }
-
-  // A refusal asks for just as many comparators or spare words as the changed words would take.
   claim if fails DoesNotFit(reason) {
-    changed = differences(firmware.words, firmware.corrected(corrections).words)
-    grouping.is_shortfall(reason, changed, hardware)
+    is_shortfall(reason, differences(firmware.words, image), hardware)
   }
 
   Plan.with_insertions(firmware, corrections, [], hardware) catch BadInsertion(bad) {
@@ -122,50 +115,54 @@ pub fn Plan.with_insertions(
   insertions: [Insertion],
   hardware: Hardware = Hardware {},
 ) -> Plan fails BadCorrection | BadInsertion | DoesNotFit {
+  spec finished = firmware.corrected_with_insertions(corrections, insertions)
+
   claim never panics
   claim terminates
+  claim if succeeds { result.is_best_for(finished.words, hardware) }
   claim if succeeds {
-    result.words_seen() == firmware.corrected_with_insertions(corrections, insertions).words
-  }
-
-  claim if succeeds {
-    result.stays_within(hardware)
-      and result.firmware == firmware
-      and result.corrections == corrections
-      and result.insertions == insertions
+    result.is_made_from(firmware, corrections, insertions)
       and result.detours == insert(firmware.corrected(corrections).words, insertions).detours
   }
 
-  // An image that can be made to fit is never turned away, and no other choice of addresses for the
-  // comparators would take less spare memory, given that each diversion has its own.
-  claim if firmware.corrected_with_insertions(corrections, insertions) returns image {
-    every rival: List<Span> {
-      if covers_changes(rival, firmware.words, image.words)
-          and grouping.have_room(rival, hardware) {
-        succeeds and result.spare.size <= grouping.spare_words_of(rival)
-      }
-    }
-  }
-
+  // An image that can be made to fit is never turned away, and a refusal's reason is true.
+  claim if finished succeeds and can_fit(firmware.words, finished.words, hardware) { succeeds }
   claim (fails BadCorrection) == not are_valid(corrections, firmware.words.size)
-  claim if fails BadCorrection(reason) {
-    firmware.corrected_with_insertions(corrections, insertions) fails BadCorrection(reason)
-  }
-
-  claim if fails BadInsertion(reason) {
-    firmware.corrected_with_insertions(corrections, insertions) fails BadInsertion(reason)
-  }
-
-  // A refusal asks for just as many comparators or spare words as the changed words would take.
+  claim if fails BadCorrection(reason) { finished fails BadCorrection(reason) }
+  claim if fails BadInsertion(reason) { finished fails BadInsertion(reason) }
   claim if fails DoesNotFit(reason) {
-    changed =
-      differences(firmware.words, firmware.corrected_with_insertions(corrections, insertions).words)
-    grouping.is_shortfall(reason, changed, hardware)
+    is_shortfall(reason, differences(firmware.words, finished.words), hardware)
   }
 
   image = insert(firmware.corrected(corrections).words, insertions)
+  fit(firmware, corrections, insertions, image, hardware)
+}
+
+// Fits a finished image into the hardware. The plan keeps the corrections and insertions that the
+// image was made from.
+internal fn fit(
+  firmware: Firmware,
+  corrections: [Correction],
+  insertions: [Insertion],
+  image: Layout,
+  hardware: Hardware,
+) -> Plan fails DoesNotFit {
+  proved require are_valid(corrections, firmware.words.size)
+  proved require image.holds(insertions, firmware.words.size)
+  claim if succeeds { result.is_best_for(image.words, hardware) }
+  claim if succeeds {
+    result.is_made_from(firmware, corrections, insertions) and result.detours == image.detours
+  }
+
+  claim if can_fit(firmware.words, image.words, hardware) { succeeds }
+
+  // A refusal asks for just as many comparators or spare words as the changed words would take.
+  claim if fails DoesNotFit(reason) {
+    is_shortfall(reason, differences(firmware.words, image.words), hardware)
+  }
+
   spans = grouping.group(differences(firmware.words, image.words), hardware)
-  lay_out(firmware, corrections, insertions, spans, image)
+  fill_registers(firmware, corrections, insertions, spans, image)
 }
 
 // Plans afresh, with these corrections in place of this plan's and these insertions as well as its
@@ -183,41 +180,28 @@ internal fn Plan.replanned(
   claim terminates
   claim if succeeds {
     insert(corrected, all, @detours) returns image
-      and result.words_seen() == image.words
+      and result.is_best_for(image.words, hardware)
       and result.detours == image.detours
   }
 
-  claim if succeeds {
-    result.stays_within(hardware)
-      and result.firmware == @firmware
-      and result.corrections == corrections
-      and result.insertions == all
-  }
-
+  claim if succeeds { result.is_made_from(@firmware, corrections, all) }
   claim if succeeds { has_own_words(@insertions, @detours, result.words_seen()) }
-
-  // As for a plan that's made whole, no other choice of comparators would take less spare memory.
   claim if are_valid(corrections, @firmware.words.size)
-      and insert(corrected, all, @detours) returns image {
-    every rival: List<Span> {
-      if covers_changes(rival, @firmware.words, image.words)
-          and grouping.have_room(rival, hardware) {
-        succeeds and result.spare.size <= grouping.spare_words_of(rival)
-      }
-    }
+      and insert(corrected, all, @detours) returns image
+      and can_fit(@firmware.words, image.words, hardware) {
+    succeeds
   }
 
   claim (fails BadCorrection) == not are_valid(corrections, @firmware.words.size)
   claim if fails BadInsertion(reason) { insert(corrected, all, @detours) fails reason }
   claim if fails DoesNotFit(reason) {
     changed = differences(@firmware.words, insert(corrected, all, @detours).words)
-    grouping.is_shortfall(reason, changed, hardware)
+    is_shortfall(reason, changed, hardware)
   }
 
   insertions = added + @insertions
   image = insert(@firmware.corrected(corrections).words, insertions, @detours)
-  spans = grouping.group(differences(@firmware.words, image.words), hardware)
-  lay_out(@firmware, corrections, insertions, spans, image)
+  fit(@firmware, corrections, insertions, image, hardware)
 }
 
 // Returns the position of this plan's first insertion, by address, whose word would be changed by
@@ -290,7 +274,9 @@ fn differences(before: [u16], after: [u16]) -> List<u16> {
   addresses
 }
 
-fn lay_out(
+// Gives each span a patch register, and copies the words of those that are diverted to spare
+// memory.
+fn fill_registers(
   firmware: Firmware,
   corrections: [Correction],
   insertions: [Insertion],
@@ -299,13 +285,7 @@ fn lay_out(
 ) -> Plan {
   require firmware.words.size <= image.words.size <= isa.address_count
   proved require are_valid(corrections, firmware.words.size)
-  proved require every detour in image.detours {
-    detour.is_in_bounds(firmware.words.size, image.words.size)
-  }
-
-  proved require are_detours_of(insertions, image.detours)
-  proved require are_packed(image.detours, firmware.words.size)
-  proved require has_own_words(insertions, image.detours, image.words)
+  proved require image.holds(insertions, firmware.words.size)
   proved require grouping.are_in_order(spans)
   proved require every span in spans { span.last < image.words.size and span.size() <= 256 }
   proved require covers_changes(spans, firmware.words, image.words)
@@ -386,8 +366,35 @@ pub spec fn Plan.stays_within(self, hardware: Hardware) -> Bool {
     }
 }
 
+internal spec fn Plan.is_made_from(
+  self,
+  firmware: Firmware,
+  corrections: [Correction],
+  insertions: [Insertion],
+) -> Bool {
+  @firmware == firmware and @corrections == corrections and @insertions == insertions
+}
+
+// Whether it shows this image within the hardware, and no other choice of addresses for the
+// comparators would take less spare memory, given that each diversion has its own.
+internal spec fn Plan.is_best_for(self, image: [u16], hardware: Hardware) -> Bool {
+  @words_seen() == image and @stays_within(hardware) and every rival: List<Span> {
+    if would_do(rival, @firmware.words, image, hardware) {
+      @spare.size <= grouping.spare_words_of(rival)
+    }
+  }
+}
+
+internal spec fn can_fit(rom: [u16], image: [u16], hardware: Hardware) -> Bool {
+  any spans: List<Span> { would_do(spans, rom, image, hardware) }
+}
+
+spec fn would_do(spans: [Span], rom: [u16], image: [u16], hardware: Hardware) -> Bool {
+  covers_changes(spans, rom, image) and grouping.have_room(spans, hardware)
+}
+
 // Whether the spans include each address at which the image differs from the ROM, or goes past it.
-internal spec fn covers_changes(spans: [Span], rom: [u16], image: [u16]) -> Bool {
+spec fn covers_changes(spans: [Span], rom: [u16], image: [u16]) -> Bool {
   every address, word in image {
     rom.get(address) == word or any span in spans { span.covers(address) }
   }
