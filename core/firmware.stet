@@ -1,4 +1,5 @@
-// Firmware images, which hold 16-bit words with the high byte first.
+// Firmware images, which hold 16-bit words with the high byte first, and the corrections that
+// overwrite them.
 
 import ./insertion { BadInsertion, Insertion, insert }
 import ./isa { address_count }
@@ -66,7 +67,7 @@ BadCorrection is Shown {
   }
 }
 
-spec fn Correction.covers(self, address: Int) -> Bool {
+internal spec fn Correction.covers(self, address: Int) -> Bool {
   @address <= address < @address + @words.size
 }
 
@@ -80,7 +81,7 @@ pub spec fn is_corrected(before: [u16], corrections: [Correction], after: [u16])
     }
 }
 
-spec fn is_in_place(correction: Correction, words: [u16]) -> Bool {
+internal spec fn is_in_place(correction: Correction, words: [u16]) -> Bool {
   correction.address + correction.words.size <= words.size
     and every i, word in correction.words { words[correction.address + i] == word }
 }
@@ -166,69 +167,4 @@ pub fn Firmware.corrected_with_insertions(
   }
 
   Firmware { words: insert(@corrected(corrections).words, insertions).words }
-}
-
-// Returns the added corrections and then the installed ones, with the added words written into any
-// that they overrule. Those aren't cut or dropped, since an install guards each one as a whole.
-internal fn Firmware.merge(self, added: [Correction], installed: [Correction]) -> List<Correction>
-    fails BadCorrection {
-  proved require are_valid(installed, @words.size)
-  claim if succeeds {
-    is_merged(added, installed, result) and are_valid(result, @words.size)
-  }
-
-  claim if succeeds { @corrected(result) == @corrected(installed).corrected(added) }
-
-  // Only the added corrections can be at fault.
-  claim succeeds == are_valid(added, @words.size)
-  claim if fails BadCorrection(reason) { @corrected(installed).corrected(added) fails reason }
-
-  words = @corrected(installed).corrected(added).words
-  added + installed.map(one => Correction { ..one, words: words[one.address..one.end()] })
-}
-
-// Whether `merged` has the added corrections, and then each installed one at its full length, with
-// all of its words that no added one covers.
-pub spec fn is_merged(added: [Correction], installed: [Correction], merged: [Correction]) -> Bool {
-  merged.size == added.size + installed.size
-    and merged[..added.size] == added
-    and every position, earlier in installed {
-      is_kept(earlier, merged[added.size + position], added)
-    }
-}
-
-spec fn is_kept(earlier: Correction, kept: Correction, added: [Correction]) -> Bool {
-  kept.address == earlier.address
-    and kept.words.size == earlier.words.size
-    and every i, word in earlier.words {
-      kept.words[i] == word or any one in added { one.covers(earlier.address + i) }
-    }
-}
-
-// Returns whether each word would be changed by a correction that starts before it.
-internal fn Firmware.words_run_into(self, corrections: [Correction]) -> List<Bool> {
-  proved require are_valid(corrections, @words.size)
-  claim result.size == @words.size
-  claim every address, is_run_into in result {
-    is_run_into == run_into(corrections, @words, address)
-  }
-
-  var is_run_into = List.filled(@words.size, false)
-  for correction in corrections {
-    for i in 1..correction.words.size {
-      address = correction.address + i
-      if @words[address] != correction.words[i] { is_run_into[address] = true }
-    }
-  }
-
-  is_run_into
-}
-
-// Whether one of the corrections starts before this address, and changes the word there.
-pub spec fn run_into(corrections: [Correction], words: [u16], address: Int) -> Bool {
-  any one in corrections {
-    one.address < address
-      and one.covers(address)
-      and words.get(address) != one.words[address - one.address]
-  }
 }

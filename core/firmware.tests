@@ -32,18 +32,3 @@ test "a conflict is reported where it is, even at the end of a full ROM" {
   full = Firmware { words: List.filled(65_536, u16(0)) }
   expect full.corrected([fix(0xfffd, [1, 2, 3]), fix(0xfffe, [2, 4])]) fails :conflict(0xffff)
 }
-
-fn merged(added: [Correction], installed: [Correction]) -> List<Correction> {
-  Firmware { words: [10, 11, 12, 13] }.merge(added, installed)
-}
-
-expect merged([], [fix(0, [5, 6]), fix(4, [])]) == [fix(0, [5, 6]), fix(4, [])]
-expect merged([fix(1, [11])], [fix(1, [5])]) == [fix(1, [11]), fix(1, [11])]
-
-// A word is overruled in every installed correction that has it.
-expect merged([fix(1, [9])], [fix(0, [5, 6, 7]), fix(1, [6, 7])])
-  == [fix(1, [9]), fix(0, [5, 9, 7]), fix(1, [9, 7])]
-
-// Added corrections don't overrule each other, even if one only repeats what's installed.
-expect merged([fix(1, [5]), fix(1, [6])], [fix(1, [5])]) fails :conflict(1)
-expect merged([fix(0, [5]), fix(3, [6, 7])], [fix(1, [5])]) fails :outside_image(1)

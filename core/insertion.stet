@@ -39,8 +39,6 @@ BadInsertion is Shown {
 // Where the insertion at a position in the list went. Each end is the address after the last word.
 pub data Detour { position: Size, address: u16, moved_end: Size, added_at: Size, added_end: Size }
 
-fn Detour.code_size(self) -> Int { @added_end - @added_at }
-
 internal spec fn Detour.is_in_bounds(self, old_size: Int, new_size: Int) -> Bool {
   @address < @moved_end <= old_size <= @added_at < @added_end <= new_size
 }
@@ -49,8 +47,8 @@ internal spec fn Detour.is_in_bounds(self, old_size: Int, new_size: Int) -> Bool
 pub data Layout { words: List<u16>, detours: List<Detour> }
 
 // Adds the insertions, which may come in any order, to an image that has had its corrections.
-// `installed` has the detours of any that are already in a chip. Their added code starts where it
-// did, since the firmware may be holding an address in it, and the others' follows.
+// `installed` has the detours of any that are already in a chip. Their added code goes first, in
+// the order that it had, and the others' follows in order of address.
 pub fn insert(image: [u16], insertions: [Insertion], installed: [Detour] = []) -> Layout
     fails BadInsertion {
   require image.size <= address_count
@@ -60,7 +58,6 @@ pub fn insert(image: [u16], insertions: [Insertion], installed: [Detour] = []) -
   claim if succeeds { is_laid_out(image, insertions, result.words, result.detours) }
   claim if succeeds { is_code_in_order(result.detours, installed) }
   claim if succeeds { has_own_words(insertions, result.detours, result.words) }
-  claim if succeeds { start_as_installed(result.detours, installed) }
   claim if insertions.is_empty() {
     succeeds and result.words == image and result.detours.is_empty()
   }
@@ -69,7 +66,6 @@ pub fn insert(image: [u16], insertions: [Insertion], installed: [Detour] = []) -
   claim if succeeds {
     are_sound(image, insertions) and every insertion in insertions {
       not jumps_to_second(image, insertion.address, result.words)
-        and not is_resized(image, insertion, installed)
     }
   }
 
@@ -79,10 +75,6 @@ pub fn insert(image: [u16], insertions: [Insertion], installed: [Detour] = []) -
         and lay_out(image, insertions, installed) returns finished
         and jumps_to_second(image, insertion.address, finished.words)
         and is_first_jump(finished.words, bad.jump_at, insertion.address + 1)
-    } else if bad.flaw == :resized {
-      insertions.get(bad.position) is some(insertion)
-        and is_resized(image, insertion, installed)
-        and bad.jump_at is none
     } else {
       has_flaw(image, insertions, bad.position, bad.flaw) and bad.jump_at is none
     }
@@ -100,21 +92,10 @@ pub fn insert(image: [u16], insertions: [Insertion], installed: [Detour] = []) -
     }
   }
 
-  // A change of length would move the installed code that follows, so only the last may have one.
-  last_start = installed.map(earlier => earlier.added_at).max() else 0
-  for detour in layout.detours {
-    if detour_at(installed, detour.address) is some(earlier)
-        and earlier.added_at < last_start
-        and earlier.code_size() != detour.code_size() {
-      fail BadInsertion { position: detour.position, flaw: :resized }
-    }
-  }
-
-  proof installed_code_stays(image.size, installed, layout.detours, address_count)
   layout
 }
 
-fn detour_at(detours: [Detour], address: u16) -> Detour? {
+internal fn detour_at(detours: [Detour], address: u16) -> Detour? {
   proved require are_by_address(detours)
   claim if result is some(found) { detours.has(found) and found.address == address }
   claim every detour in detours {

@@ -40,7 +40,7 @@ pub spec fn are_detours_of(insertions: [Insertion], detours: [Detour]) -> Bool {
     and are_by_address(detours)
 }
 
-spec fn are_by_address(detours: [Detour]) -> Bool {
+internal spec fn are_by_address(detours: [Detour]) -> Bool {
   every j, detour in detours {
     every i in 0..j { detours[i].address < detours[i].moved_end <= detour.address }
   }
@@ -68,7 +68,7 @@ spec fn is_boundary(detours: [Detour], old_size: Int, address: Int) -> Bool {
   address == old_size or any detour in detours { detour.added_end == address }
 }
 
-spec fn is_code_in_order(detours: [Detour], installed: [Detour]) -> Bool {
+internal spec fn is_code_in_order(detours: [Detour], installed: [Detour]) -> Bool {
   every one in detours {
     every other in detours {
       if comes_first(one.address, other.address, installed) { one.added_end <= other.added_at }
@@ -85,23 +85,6 @@ spec fn comes_first(address: Int, other: Int, installed: [Detour]) -> Bool {
     }
   } else {
     address < other or any earlier in installed { earlier.address == address }
-  }
-}
-
-spec fn start_as_installed(detours: [Detour], installed: [Detour]) -> Bool {
-  every earlier in installed {
-    every detour in detours {
-      if detour.address == earlier.address { detour.added_at == earlier.added_at }
-    }
-  }
-}
-
-// Whether it's installed with added code of another length, and other installed code follows that.
-spec fn is_resized(image: [u16], insertion: Insertion, installed: [Detour]) -> Bool {
-  any earlier in installed {
-    earlier.address == insertion.address
-      and earlier.added_end - earlier.added_at != added_size(image, insertion)
-      and any other in installed { other.added_at > earlier.added_at }
   }
 }
 
@@ -151,7 +134,7 @@ spec fn added_code(image: [u16], insertion: Insertion, start: Int) -> [u16] {
   placed_words(insertion, start) + moved_code(image, insertion.address) + back
 }
 
-spec fn added_size(image: [u16], insertion: Insertion) -> Int {
+internal spec fn added_size(image: [u16], insertion: Insertion) -> Int {
   insertion.words.size + moved_code(image, insertion.address).size + 2
 }
 

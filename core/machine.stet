@@ -1,7 +1,8 @@
 // A chip with its firmware, which can be run a little at a time, and patched between runs.
 
+import ./addition { is_merged, plan_addition, run_into }
 import ./cpu { Code, Cpu, Report, is_report_of }
-import ./firmware { BadCorrection, Correction, Firmware, are_valid, is_merged, run_into }
+import ./firmware { BadCorrection, Correction, Firmware }
 import ./grouping { DoesNotFit, Hardware }
 import ./insertion { BadInsertion, Insertion, insert }
 import ./install_guard { is_safe_to_install, reads_the_same, would_tear }
@@ -88,16 +89,16 @@ pub fn Machine.install(edit self, take plan: Plan, force: Bool = false) fails Re
 // Adds to the installed patches, and plans the whole afresh for this chip, with installed added
 // code left where it is. Where a new correction and an installed one disagree, the new word wins.
 // The new corrections and insertions come first in the plan's lists, and in a refusal's positions.
-// The plan goes in by `install`, with its check.
+// addition.stet has those rules. The plan goes in by `install`, with its check.
 pub fn Machine.add(
   edit self,
   corrections: [Correction],
   insertions: [Insertion] = [],
   force: Bool = false,
 ) fails BadCorrection | BadInsertion | DoesNotFit | Refusal {
-  spec rom = old @plan.firmware
-  spec earlier = rom.corrected(old @plan.corrections)
-  spec all_insertions = insertions + old @plan.insertions
+  spec installed = old @plan
+  spec earlier = installed.firmware.corrected(installed.corrections)
+  spec planned = plan_addition(installed, corrections, insertions, old @hardware)
 
   claim never panics
   claim terminates
@@ -106,16 +107,16 @@ pub fn Machine.add(
 
   // No earlier fix is lost, from the plan's lists or from what the chip reads.
   claim if succeeds {
-    is_merged(corrections, old @plan.corrections, @plan.corrections)
-      and @plan.insertions == all_insertions
-      and rom_of(self)
-        == insert(earlier.corrected(corrections).words, all_insertions, old @plan.detours).words
+    corrected = earlier.corrected(corrections).words
+    is_merged(corrections, installed.corrections, @plan.corrections)
+      and @plan.insertions == insertions + installed.insertions
+      and rom_of(self) == insert(corrected, @plan.insertions, installed.detours).words
   }
 
   // Even if it's forced, the chip reads each installed insertion's jump and own words as before.
   claim if succeeds {
-    every detour in old @plan.detours {
-      own_end = detour.added_at + (old @plan).insertions[detour.position].words.size
+    every detour in installed.detours {
+      own_end = detour.added_at + installed.insertions[detour.position].words.size
       reads_the_same(rom_of(old self), rom_of(self), detour.address, detour.address + 1)
         and reads_the_same(rom_of(old self), rom_of(self), detour.added_at, own_end - 1)
     }
@@ -124,50 +125,19 @@ pub fn Machine.add(
   // Even if it's forced, no new correction runs into an installed insertion and changes the word
   // there.
   claim if succeeds {
-    every installed in old @plan.insertions {
-      not run_into(corrections, earlier.words, installed.address)
-    }
+    every one in installed.insertions { not run_into(corrections, earlier.words, one.address) }
   }
 
-  // It's refused only if it runs into an insertion, gets no plan, or fails the install's check.
-  claim if rom.merge(corrections, old @plan.corrections) returns all_corrections
-      and (old @plan).first_run_into(corrections) is none
-      and (old @plan).replanned(all_corrections, insertions, @hardware) returns whole
-      and (force or is_safe_to_install(old @plan, whole, old @cpu.pc)) {
-    succeeds and @plan == whole
-  } else {
-    fails
-  }
+  // It's refused only if it gets no plan, or else fails the install's check, and it says which.
+  claim succeeds
+    == (planned succeeds and (force or is_safe_to_install(installed, planned, @cpu.pc)))
+  claim if succeeds { @plan == planned }
+  claim if fails BadCorrection(reason) { planned fails BadCorrection(reason) }
+  claim if fails BadInsertion(reason) { planned fails BadInsertion(reason) }
+  claim if fails DoesNotFit(reason) { planned fails DoesNotFit(reason) }
+  claim if fails Refusal(reason) { planned succeeds and reason == :inside_correction(@cpu.pc) }
 
-  // A refusal gives the first reason that's true.
-  claim (fails BadCorrection) == not are_valid(corrections, rom.words.size)
-  claim if fails BadCorrection(reason) { earlier.corrected(corrections) fails reason }
-  claim if fails BadInsertion(reason) {
-    if (old @plan).first_run_into(corrections) is some(position) {
-      reason.flaw == :correction_runs_in and reason.position == insertions.size + position
-    } else {
-      insert(earlier.corrected(corrections).words, all_insertions, old @plan.detours) fails reason
-    }
-  }
-
-  claim if fails DoesNotFit(reason) {
-    all_corrections = rom.merge(corrections, old @plan.corrections)
-    (old @plan).replanned(all_corrections, insertions, @hardware) fails DoesNotFit(reason)
-  }
-
-  claim if fails Refusal(reason) {
-    all_corrections = rom.merge(corrections, old @plan.corrections)
-    reason == :inside_correction(@cpu.pc)
-      and (old @plan).replanned(all_corrections, insertions, @hardware) succeeds
-  }
-
-  merged = @plan.firmware.merge(corrections, @plan.corrections)
-  if @plan.first_run_into(corrections) is some(position) {
-    fail BadInsertion { position: insertions.size + position, flaw: :correction_runs_in }
-  }
-
-  plan = @plan.replanned(merged, insertions, @hardware)
-  @install(plan, force)
+  @install(plan_addition(@plan, corrections, insertions, @hardware), force)
 }
 
 // Queues words for the program's `input` instructions.

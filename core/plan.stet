@@ -1,7 +1,7 @@
 // Plans: what to load into the patch registers and the spare memory, so that a chip shows a
 // finished image. `fit` chooses that, both for a plan that's made whole and for an addition.
 
-import ./firmware { BadCorrection, Correction, Firmware, are_valid, is_corrected, run_into }
+import ./firmware { BadCorrection, Correction, Firmware, are_valid, is_corrected }
 import ./grouping { DiversionSize, DoesNotFit, Hardware, Span, is_shortfall }
 import ./insertion {
   BadInsertion, Detour, Insertion, Layout, are_detours_of, are_packed, has_own_words, insert,
@@ -165,70 +165,6 @@ internal fn fit(
   fill_registers(firmware, corrections, insertions, spans, image)
 }
 
-// Plans afresh, with these corrections in place of this plan's and these insertions as well as its
-// own, whose added code starts where it did.
-internal fn Plan.replanned(
-  self,
-  corrections: [Correction],
-  added: [Insertion],
-  hardware: Hardware,
-) -> Plan fails BadCorrection | BadInsertion | DoesNotFit {
-  spec corrected = @firmware.corrected(corrections).words
-  spec all = added + @insertions
-
-  claim never panics
-  claim terminates
-  claim if succeeds {
-    insert(corrected, all, @detours) returns image
-      and result.is_best_for(image.words, hardware)
-      and result.detours == image.detours
-  }
-
-  claim if succeeds { result.is_made_from(@firmware, corrections, all) }
-  claim if succeeds { has_own_words(@insertions, @detours, result.words_seen()) }
-  claim if are_valid(corrections, @firmware.words.size)
-      and insert(corrected, all, @detours) returns image
-      and can_fit(@firmware.words, image.words, hardware) {
-    succeeds
-  }
-
-  claim (fails BadCorrection) == not are_valid(corrections, @firmware.words.size)
-  claim if fails BadInsertion(reason) { insert(corrected, all, @detours) fails reason }
-  claim if fails DoesNotFit(reason) {
-    changed = differences(@firmware.words, insert(corrected, all, @detours).words)
-    is_shortfall(reason, changed, hardware)
-  }
-
-  insertions = added + @insertions
-  image = insert(@firmware.corrected(corrections).words, insertions, @detours)
-  fit(@firmware, corrections, insertions, image, hardware)
-}
-
-// Returns the position of this plan's first insertion, by address, whose word would be changed by
-// an added correction that starts before it. That may shift the instructions around the insertion.
-internal fn Plan.first_run_into(self, added: [Correction]) -> Size? {
-  proved require are_valid(added, @firmware.words.size)
-  spec earlier = @firmware.corrected(@corrections).words
-
-  claim if result is some(position) {
-    @insertions.get(position) is some(named) and run_into(added, earlier, named.address)
-  }
-
-  claim every one in @insertions {
-    if run_into(added, earlier, one.address) {
-      result is some(position) and @insertions[position].address <= one.address
-    }
-  }
-
-  if @detours.is_empty() { return none }
-  installed = @firmware.corrected(@corrections) catch bad {
-    panic("a plan's corrections are valid, but {bad}")
-  }
-
-  is_run_into = installed.words_run_into(added)
-  @detours.first_where(detour => is_run_into[detour.address])?.position
-}
-
 // The plan that patches nothing. Installing it takes a chip back to its original firmware.
 pub fn Plan.empty(firmware: Firmware) -> Plan {
   claim result.firmware == firmware and result.words_seen() == firmware.words
@@ -257,7 +193,7 @@ pub fn Plan.fits(self, hardware: Hardware) -> Bool {
     )
 }
 
-fn differences(before: [u16], after: [u16]) -> List<u16> {
+internal fn differences(before: [u16], after: [u16]) -> List<u16> {
   require before.size <= after.size <= isa.address_count
   claim grouping.is_rising(result)
   claim every address, word in after { before.get(address) == word or result.has(u16(address)) }

@@ -119,57 +119,3 @@ proof fn ranks_give_order(
 
   prove every one in detours { order.has(one.position) }
 }
-
-// Code that's packed in the same order, with the same lengths, has the same starts. This says so of
-// the installed code that starts below `limit`.
-proof fn installed_code_stays(old_size: Int, installed: [Detour], detours: [Detour], limit: Int) {
-  require are_by_address(installed), are_packed(installed, old_size)
-  require are_by_address(detours),
-    are_packed(detours, old_size),
-    is_code_in_order(detours, installed)
-  require every earlier in installed {
-    any detour in detours { detour.address == earlier.address }
-  }
-
-  require every earlier in installed {
-    every detour in detours {
-      if detour.address == earlier.address
-          and any other in installed { other.added_at > earlier.added_at } {
-        detour.code_size() == earlier.code_size()
-      }
-    }
-  }
-
-  decreases max(limit, 0)
-  claim every earlier in installed {
-    every detour in detours {
-      if detour.address == earlier.address and earlier.added_at < limit {
-        detour.added_at == earlier.added_at
-      }
-    }
-  }
-
-  if limit > 0 {
-    installed_code_stays(old_size, installed, detours, limit - 1)
-  }
-
-  prove every earlier in installed {
-    every detour in detours {
-      if detour.address == earlier.address and earlier.added_at < limit {
-        detour.added_at >= earlier.added_at
-      }
-    }
-  }
-
-  prove every earlier in installed {
-    every detour in detours {
-      every previous in detours {
-        if detour.address == earlier.address
-            and earlier.added_at < limit
-            and previous.added_end == detour.added_at {
-          previous.added_end <= earlier.added_at
-        }
-      }
-    }
-  }
-}
