@@ -154,6 +154,10 @@ fn words_run_into(words: [u16], corrections: [Correction]) -> List<Bool> {
 // the installed code that follows, so the last installed code doesn't count.
 fn first_resized(detours: [Detour], installed: [Detour]) -> Detour? {
   proved require are_by_address(installed)
+  claim if result is some(found) { detours.has(found) and changes_length(found, installed) }
+  claim if result is none {
+    every detour in detours { not changes_length(detour, installed) }
+  }
 
   last_start = try installed.map(earlier => earlier.added_at).max()
   for detour in detours {
@@ -201,6 +205,15 @@ spec fn is_resized(image: [u16], insertion: Insertion, installed: [Detour]) -> B
   any earlier in installed {
     earlier.address == insertion.address
       and earlier.added_end - earlier.added_at != added_size(image, insertion)
+      and any other in installed { other.added_at > earlier.added_at }
+  }
+}
+
+// The same, going by where the insertion has been laid out.
+spec fn changes_length(detour: Detour, installed: [Detour]) -> Bool {
+  any earlier in installed {
+    earlier.address == detour.address
+      and earlier.added_end - earlier.added_at != detour.added_end - detour.added_at
       and any other in installed { other.added_at > earlier.added_at }
   }
 }

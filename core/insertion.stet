@@ -63,36 +63,130 @@ pub fn insert(image: [u16], insertions: [Insertion], installed: [Detour] = []) -
   }
 
   // Nothing's wrong with a set that's accepted, and a refusal names a real flaw.
-  claim if succeeds {
-    are_sound(image, insertions) and every insertion in insertions {
-      not jumps_to_second(image, insertion.address, result.words)
+  claim if succeeds { are_sound(image, insertions) }
+  claim if succeeds { have_no_jump_to_second(image, insertions, result.words) }
+  claim if fails BadInsertion(bad) {
+    if are_sound(image, insertions) {
+      names_jump_to_second(bad, image, insertions, lay_out(image, insertions, installed).words)
+    } else {
+      names_flaw(bad, image, insertions)
     }
+  }
+
+  // The order of these steps is the order of the refusals.
+  check_before_layout(image, insertions)
+  layout = lay_out(image, insertions, installed)
+  check_jumps_to_second(image, layout)
+  layout
+}
+
+// Fails with the first flaw that can be seen without a finished image. It goes through the
+// insertions by address, and looks at each for an overlap, then a flaw of its own, and then room.
+fn check_before_layout(image: [u16], insertions: [Insertion]) fails BadInsertion {
+  require image.size <= address_count
+  claim succeeds == are_sound(image, insertions)
+  claim if fails BadInsertion(bad) { names_flaw(bad, image, insertions) }
+
+  by_address = positions_by_address(insertions)
+  var size = image.size, last_moved_end = 0
+  proof order_is_ignored(image, insertions, by_address)
+  for done, position in by_address {
+    invariant size == image.size + added_by(image, insertions, by_address[..done])
+    invariant 0 <= size <= address_count
+    invariant last_moved_end
+      == if done == 0 {
+        0
+      } else {
+        moved_end_of(image, insertions[by_address[done - 1]].address)
+      }
+
+    invariant every j in 0..done { is_sound_alone(image, insertions[by_address[j]]) }
+    invariant every j in 0..done {
+      every i in 0..j {
+        moved_end_of(image, insertions[by_address[i]].address) <= insertions[by_address[j]].address
+      }
+    }
+
+    insertion = insertions[position]
+    if insertion.address < last_moved_end { fail BadInsertion { position, flaw: :overlap } }
+    insertion.check_alone(image) catch flaw { fail BadInsertion { position, flaw } }
+    size += insertion.code_size(image)
+    if size > address_count { fail BadInsertion { position, flaw: :image_too_large } }
+    last_moved_end = insertion.moved_end(image)
+  }
+
+  prove every insertion in insertions { is_sound_alone(image, insertion) }
+  prove every position in 0..insertions.size { not has_flaw(image, insertions, position, :overlap) }
+}
+
+fn positions_by_address(insertions: [Insertion]) -> List<Int> {
+  claim is_address_order(insertions, result)
+
+  positions = List.filled_by(insertions.size, position => position)
+  positions.sorted_by(position => insertions[position].address)
+}
+
+// Fails with the first flaw that doesn't depend on the other insertions.
+fn Insertion.check_alone(self, image: [u16]) fails Flaw {
+  claim if succeeds { is_sound_alone(image, self) }
+  claim if fails Flaw(flaw) { has_own_flaw(image, self, flaw) }
+
+  first = op_at(image, @address)
+  if first is :halt | :jump_to { fail :nothing_follows }
+
+  // It would tell the firmware to come back to what's now the jump's operand.
+  if first.size == 1 and op_at(image, @address + 1) == :here { fail :second_is_here }
+
+  for mark in @local {
+    word = @words.get(mark) else fail :stray_mark
+    if word > @words.size { fail :local_too_far }
+  }
+}
+
+// Fails unless there's a legal instruction at this address, wholly inside the image.
+fn op_at(image: [u16], address: Size) -> Op fails Flaw {
+  claim if succeeds {
+    op_in(image, address) == result and address + result.size <= image.size
+  }
+
+  claim if fails Flaw(flaw) {
+    (flaw == :past_end and end_of(image, address) > image.size)
+      or (flaw == :illegal_instruction and is_illegal(image, address))
+  }
+
+  word = image.get(address) else fail :past_end
+  op = isa.decode(word).0 else fail :illegal_instruction
+  if address + op.size > image.size { fail :past_end }
+  op
+}
+
+// A second moved instruction has been overwritten by the jump's operand, so nothing may go there.
+// Fails for the first insertion, by address, where something does.
+fn check_jumps_to_second(image: [u16], layout: Layout) fails BadInsertion {
+  require layout.words.size <= address_count
+  proved require every detour in layout.detours {
+    detour.is_in_bounds(image.size, layout.words.size)
+  }
+
+  claim if succeeds {
+    every detour in layout.detours { not jumps_to_second(image, detour.address, layout.words) }
   }
 
   claim if fails BadInsertion(bad) {
-    if bad.flaw == :jump_to_second {
-      insertions.get(bad.position) is some(insertion)
-        and lay_out(image, insertions, installed) returns finished
-        and jumps_to_second(image, insertion.address, finished.words)
-        and is_first_jump(finished.words, bad.jump_at, insertion.address + 1)
-    } else {
-      has_flaw(image, insertions, bad.position, bad.flaw) and bad.jump_at is none
+    bad.flaw == :jump_to_second and any detour in layout.detours {
+      detour.position == bad.position
+        and jumps_to_second(image, detour.address, layout.words)
+        and is_first_jump(layout.words, bad.jump_at, detour.address + 1)
     }
   }
 
-  layout = lay_out(image, insertions, installed)
-  if insertions.is_empty() { return layout }
-
-  // A second moved instruction has been overwritten by the jump's operand, so nothing may go there.
+  if layout.detours.is_empty() { return }
   jumps = first_jumps(layout.words)
   for detour in layout.detours {
-    moves_two = isa.decode(image[detour.address]).0 is some(first) and first.size == 1
-    if moves_two and jumps[detour.address + 1] is some(at) {
+    if is_one_word(image[detour.address]) and jumps[detour.address + 1] is some(at) {
       fail BadInsertion { position: detour.position, flaw: :jump_to_second, jump_at: at }
     }
   }
-
-  layout
 }
 
 internal fn detour_at(detours: [Detour], address: u16) -> Detour? {
@@ -124,76 +218,29 @@ fn first_jumps(words: [u16]) -> List<u16?> {
   jumps
 }
 
-// Finishes the image, and finds every flaw that it doesn't take a finished image to see.
-fn lay_out(image: [u16], insertions: [Insertion], installed: [Detour]) -> Layout
-    fails BadInsertion {
+// Finishes the image, with the installed code first.
+fn lay_out(image: [u16], insertions: [Insertion], installed: [Detour]) -> Layout {
   require image.size <= address_count
-  proved require are_installed(installed, insertions, image.size)
+  proved require are_sound(image, insertions), are_installed(installed, insertions, image.size)
   claim never panics
   claim terminates
-  claim if succeeds { is_laid_out(image, insertions, result.words, result.detours) }
-  claim if succeeds { is_code_in_order(result.detours, installed) }
-  claim if succeeds { are_sound(image, insertions) }
-  claim if fails BadInsertion(bad) {
-    has_flaw(image, insertions, bad.position, bad.flaw) and bad.jump_at is none
-  }
+  claim is_laid_out(image, insertions, result.words, result.detours)
+  claim is_code_in_order(result.detours, installed)
 
-  by_address = positions_by_address(insertions)
-  check(image, insertions, by_address)
-  order = by_address.sorted_by(position => rank(insertions[position].address, installed))
+  positions = List.filled_by(insertions.size, position => position)
+  order = positions.sorted_by(position => rank(insertions[position].address, installed))
   layout = place(image, insertions, order)
   proof ranks_give_order(image, insertions, installed, order, layout.detours)
   layout
 }
 
-// Added code goes in order of this: the installed code as it was, and then the rest by address.
+// Added code goes in order of this. Installed code ranks by where it starts, and new code by its
+// insertion's address. No code starts as high as `address_count`, so adding that puts new code
+// last.
 fn rank(address: u16, installed: [Detour]) -> Int {
   proved require are_by_address(installed)
 
   detour_at(installed, address)?.added_at else (address_count + address)
-}
-
-// Fails with the first flaw, by address, of those that `lay_out` finds.
-fn check(image: [u16], insertions: [Insertion], by_address: [Int]) fails BadInsertion {
-  require image.size <= address_count
-  proved require is_address_order(insertions, by_address)
-  claim if succeeds { are_sound(image, insertions) }
-  claim if fails BadInsertion(bad) {
-    has_flaw(image, insertions, bad.position, bad.flaw) and bad.jump_at is none
-  }
-
-  var size = image.size, last_moved_end = 0
-  proof order_is_ignored(image, insertions, by_address)
-  for done, position in by_address {
-    invariant size == image.size + added_by(image, insertions, by_address[..done])
-    invariant 0 <= size <= address_count
-    invariant last_moved_end
-      == if done == 0 {
-        0
-      } else {
-        moved_end_of(image, insertions[by_address[done - 1]].address)
-      }
-
-    invariant every j in 0..done { is_sound_alone(image, insertions[by_address[j]]) }
-    invariant every j in 0..done {
-      every i in 0..j {
-        moved_end_of(image, insertions[by_address[i]].address) <= insertions[by_address[j]].address
-      }
-    }
-
-    insertion = insertions[position]
-    if insertion.address < last_moved_end { fail BadInsertion { position, flaw: :overlap } }
-
-    (moved_end, code) = insertion.detour_from(image, size) catch flaw {
-      fail BadInsertion { position, flaw }
-    }
-
-    size += code.size
-    last_moved_end = moved_end
-  }
-
-  prove every insertion in insertions { is_sound_alone(image, insertion) }
-  prove every position in 0..insertions.size { not has_flaw(image, insertions, position, :overlap) }
 }
 
 // Adds the insertions' code to the image, in this order of their positions.
@@ -216,10 +263,8 @@ fn place(image: [u16], insertions: [Insertion], order: [Int]) -> Layout {
     address = insertion.address
     prove words.size + added_size(image, insertion)
       == image.size + added_by(image, insertions, order[..done + 1])
-    (moved_end, code) = insertion.detour_from(image, words.size) catch flaw {
-      panic("an insertion was checked, but {flaw.description}")
-    }
-
+    moved_end = insertion.moved_end(image)
+    code = insertion.code_at(image, words.size)
     prove every detour in detours { detour.moved_end <= address or moved_end <= detour.address }
     added_at = words.size
     words[address..address + 2].copy_from(Op.jump.encode(n: u16(added_at)))
@@ -233,85 +278,63 @@ fn place(image: [u16], insertions: [Insertion], order: [Int]) -> Layout {
   Layout { words, detours }
 }
 
-fn positions_by_address(insertions: [Insertion]) -> List<Int> {
-  claim is_address_order(insertions, result)
-
-  positions = List.filled_by(insertions.size, position => position)
-  positions.sorted_by(position => insertions[position].address)
-}
-
-// Returns the address after the moved instructions, and the added code that would go at `start`.
-fn Insertion.detour_from(self, image: [u16], start: Size) -> (Size, List<u16>) fails Flaw {
-  require image.size <= address_count
-  claim if succeeds {
-    is_sound_alone(image, self) and start + result.1.size <= address_count
-  }
-
-  claim if succeeds {
-    result.0 == moved_end_of(image, @address) and result.1 == added_code(image, self, start)
-  }
-
-  claim if fails Flaw(flaw) {
-    if flaw == :image_too_large {
-      start + added_size(image, self) > address_count
-    } else {
-      has_own_flaw(image, self, flaw)
-    }
-  }
-
-  first = op_at(image, @address)
-  if first is :halt | :jump_to { fail :nothing_follows }
-
-  var moved = relocated(image, @address, first), moved_end = @address + Int(first.size)
-  if first.size == 1 {
-    second = op_at(image, moved_end)
-
-    // It would tell the firmware to come back to what's now the jump's operand.
-    if second == :here { fail :second_is_here }
-    moved.extend(relocated(image, u16(moved_end), second))
-    moved_end += second.size
-  }
-
-  for mark in @local {
-    word = @words.get(mark) else fail :stray_mark
-    if word > @words.size { fail :local_too_far }
-  }
-
-  if @words.size + moved.size + 2 > address_count - start { fail :image_too_large }
+// Returns the added code that goes at `start`: its own words, the moved ones and the jump back.
+fn Insertion.code_at(self, image: [u16], start: Size) -> List<u16> {
+  proved require is_sound_alone(image, self)
+  proved require image.size <= start, start + added_size(image, self) <= address_count
+  claim result == added_code(image, self, start)
 
   // This sets a word and doesn't add to it, so it's harmless to mark one twice.
   var own = copy @words
   for mark in @local { own[mark] = u16(start + @words[mark]) }
   prove own == placed_words(self, start)
-  (moved_end, own + moved + Op.jump.encode(n: u16(moved_end)))
+
+  var moved = relocated(image, @address)
+  if is_one_word(image[@address]) { moved.extend(relocated(image, @address + 1)) }
+  own + moved + Op.jump.encode(n: u16(@moved_end(image)))
 }
 
-fn op_at(image: [u16], address: Size) -> Op fails Flaw {
-  claim if succeeds {
-    op_in(image, address) == result and address + result.size <= image.size
-  }
+// Returns the size of that code, without building it.
+fn Insertion.code_size(self, image: [u16]) -> Int {
+  proved require is_sound_alone(image, self)
+  claim result == added_size(image, self)
 
-  claim if fails Flaw(flaw) {
-    (flaw == :past_end and end_of(image, address) > image.size)
-      or (flaw == :illegal_instruction and is_illegal(image, address))
-  }
+  var moved = relocated_size(image[@address])
+  if is_one_word(image[@address]) { moved += relocated_size(image[@address + 1]) }
+  @words.size + moved + 2
+}
 
-  word = image.get(address) else fail :past_end
-  op = isa.decode(word).0 else fail :illegal_instruction
-  if address + op.size > image.size { fail :past_end }
-  op
+// Returns the address after the moved instructions, which are the fewest that fill two words.
+fn Insertion.moved_end(self, image: [u16]) -> Size {
+  proved require is_sound_alone(image, self)
+  claim result == moved_end_of(image, @address)
+
+  moves_three_words = is_one_word(image[@address]) and not is_one_word(image[@address + 1])
+  Int(@address) + if moves_three_words { 3 } else { 2 }
 }
 
 // Returns words that do what the instruction at this address does, wherever they're put.
-fn relocated(image: [u16], address: u16, op: Op) -> List<u16> {
-  require address + Int(op.size) <= image.size
-  proved require op_in(image, address) == op
+fn relocated(image: [u16], address: u16) -> List<u16> {
+  proved require op_in(image, address) is not none, end_of(image, address) <= image.size
   claim result == moved_copy(image, address)
 
-  a = isa.decode(image[address]).1
+  word = image[address]
+  (op, a, _) = isa.decode(word)
   match op {
-    :here => Op.set.encode(a, n: address)
-    :call => Op.set.encode(a, n: address +% 2) + Op.jump.encode(n: image[Int(address) + 1])
-    else => copy image[address..address + Int(op.size)]
+    some(:here) => Op.set.encode(a, n: address)
+    some(:call) => Op.set.encode(a, n: address +% 2) + Op.jump.encode(n: image[Int(address) + 1])
+    else => if is_one_word(word) { [word] } else { [word, image[Int(address) + 1]] }
   }
 }
+
+// Returns how many of those there are, for the instruction that starts with this word.
+fn relocated_size(word: u16) -> Int {
+  match isa.decode(word).0 {
+    some(:here) => 2
+    some(:call) => 4
+    else => if is_one_word(word) { 1 } else { 2 }
+  }
+}
+
+// Whether this word is a whole instruction.
+fn is_one_word(word: u16) -> Bool { isa.decode(word).0 is some(op) and op.size == 1 }

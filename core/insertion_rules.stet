@@ -180,7 +180,8 @@ spec fn is_illegal(image: [u16], address: Int) -> Bool {
   image.get(address) is some(word) and isa.op_of(word) is none
 }
 
-// Whether none of them has a flaw, leaving aside jumps to a second moved instruction.
+// Whether they can be laid out. That leaves aside `:jump_to_second`, which takes a finished image
+// to see, and `:correction_runs_in` and `:resized`, which are in addition.stet.
 spec fn are_sound(image: [u16], insertions: [Insertion]) -> Bool {
   every position, insertion in insertions {
     is_sound_alone(image, insertion)
@@ -196,6 +197,11 @@ spec fn is_sound_alone(image: [u16], insertion: Insertion) -> Bool {
     and not has_own_flaw(image, insertion, :second_is_here)
     and not has_own_flaw(image, insertion, :stray_mark)
     and not has_own_flaw(image, insertion, :local_too_far)
+}
+
+// Whether the refusal is true, and is for one of the flaws that `are_sound` rules out.
+spec fn names_flaw(bad: BadInsertion, image: [u16], insertions: [Insertion]) -> Bool {
+  has_flaw(image, insertions, bad.position, bad.flaw) and bad.jump_at is none
 }
 
 spec fn has_flaw(image: [u16], insertions: [Insertion], position: Int, flaw: Flaw) -> Bool {
@@ -222,6 +228,23 @@ spec fn has_own_flaw(image: [u16], insertion: Insertion, flaw: Flaw) -> Bool {
     :local_too_far => any mark in local { words.get(mark) is some(word) and word > words.size }
     :jump_to_second | :overlap | :image_too_large | :correction_runs_in | :resized => false
   }
+}
+
+spec fn have_no_jump_to_second(image: [u16], insertions: [Insertion], finished: [u16]) -> Bool {
+  every insertion in insertions { not jumps_to_second(image, insertion.address, finished) }
+}
+
+// Whether the refusal is truly for such a jump, and gives the lowest pair that reads as one.
+spec fn names_jump_to_second(
+  bad: BadInsertion,
+  image: [u16],
+  insertions: [Insertion],
+  finished: [u16],
+) -> Bool {
+  bad.flaw == :jump_to_second
+    and insertions.get(bad.position) is some(insertion)
+    and jumps_to_second(image, insertion.address, finished)
+    and is_first_jump(finished, bad.jump_at, insertion.address + 1)
 }
 
 spec fn jumps_to_second(image: [u16], address: Int, finished: [u16]) -> Bool {

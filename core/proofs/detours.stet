@@ -24,6 +24,25 @@ pub proof fn inserted_code_is_reached(
       }
     }
   }
+
+  if insert(image, insertions, installed) returns finished {
+    prove every position, insertion in insertions {
+      any detour in finished.detours {
+        detour.position == position and detour.address == insertion.address
+      }
+    }
+
+    if detour_at(finished.detours, state.pc) is some(detour) {
+      inserted = insertions[detour.position]
+      jump_goes(finished.words, state, u16(detour.added_at))
+      prove every insertion in insertions {
+        if state.pc == insertion.address { insertion == inserted }
+      }
+
+      prove finished.words[detour.added_at..detour.added_at + inserted.words.size]
+        == placed_words(inserted, detour.added_at)
+    }
+  }
 }
 
 // From the end of an insertion's words, a few instructions do just what the moved ones did where
