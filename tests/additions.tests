@@ -58,7 +58,7 @@ test "a new word overrules an installed one, and the rest of that correction sta
   expect Plan(valve(), [plus_three, fix(2, [5])]) fails BadCorrection.conflict(2)
 }
 
-test "README.md's addition overrules a word and inserts code in one call" {
+test "an addition overrules a word and inserts code in one call" {
   var machine = patched([fix(1, Op.set.encode(2, n: 3) + Op.add.encode(1, 2))])
   machine.add([fix(2, [5])], [echo])
   expect run_on(edit machine, [10]).outputs == [10, 15]

@@ -1,7 +1,64 @@
 // Runs the code that README.md shows.
 
-import patchrom { Correction, Firmware, Machine, Op, Plan, assemble }
+import patchrom { Correction, Firmware, Hardware, Insertion, Machine, Op, Plan, assemble }
+import system { FakeLog, FakeStdout }
 import ./fixtures { nop_at, routine, start_reading, valve }
+
+const readme: [u8] = embed "../README.md"
+const this_file: [u8] = embed "readme.tests"
+
+fn main() {
+  // This firmware sends twice each reading.
+  image = assemble([
+    Op.input.encode(1),           // 0
+    Op.set.encode(2, n: 2),       // 1
+    Op.multiply.encode(1, 2),     // 3
+    Op.add_n.encode(1, 1, n: 0),  // 4
+    Op.output.encode(1),          // 6
+    Op.jump.encode(n: 0),         // 7
+  ])
+
+  // It should have sent each reading plus 3.
+  plus_three = Correction { address: 1, words: Op.set.encode(2, n: 3) + Op.add.encode(1, 2) }
+
+  // Plan, patch and run in one call, with the inputs 10 and 60, for at most 1000 instructions.
+  report = patchrom.run(image, [plus_three], [10, 60], 1000, Hardware { comparators: 1 })
+  Console.print("{report.outputs} {report.spare_words_used} {report.added_cycles}")  // [13, 63] 2 4
+
+  // Or patch a machine that's already running.
+  firmware = Firmware(image)
+  var machine = Machine(firmware)
+  machine.feed([10])
+  Console.print("{machine.run(1000).outputs}")  // [20]
+  machine.install(Plan(firmware, [plus_three]))
+
+  // This insertion caps the output at 100. The word at index 3 is local, so its 5 counts from the
+  // start of these five words, and leads on to the firmware's `output`.
+  cap = Insertion {
+    address: 6,
+    words: Op.set.encode(3, n: 100) + Op.if_less.encode(1, 3, n: 5) + Op.move.encode(1, 3),
+    local: [3],
+  }
+
+  // Add the cap, and overrule the earlier fix's 3 with a 5. The rest of that fix stays.
+  machine.add([Correction { address: 2, words: [5] }], [cap])
+  machine.feed([10, 200])
+  Console.print("{machine.run(1000).outputs}")  // [15, 100]
+}
+
+test "README.md shows this program, and what it prints" {
+  shown = readme.utf8_lossy().split_text("```").filter(block => block.contains("fn main("))
+  expect shown.size == 1
+  for paragraph in shown[0].trim_prefix("stet").replace("station/", "").split_text("\n\n") {
+    expect this_file.contains(paragraph)
+  }
+
+  var stdout = FakeStdout.new()
+  code = with Console = edit stdout, Log = FakeLog.new() { main() }
+  expect code == 0
+  prints = shown[0].lines().filter(line => line.contains("Console.print("))
+  expect stdout.out.utf8_lossy().lines() == prints.filter_map(line => line.cut_text("// ").1)
+}
 
 // Runs until pc is at `safe`, and installs the plan there or not at all. Returns whether it went
 // in. What the machine sends in the meantime is added to `outputs`.
@@ -18,9 +75,6 @@ fn install_at(edit machine: Machine, plan: Plan, safe: u16, edit outputs: List<u
   machine.install(plan) catch :inside_correction(_) { return false }
   true
 }
-
-const readme: [u8] = embed "../README.md"
-const this_file: [u8] = embed "readme.tests"
 
 test "README.md shows the install_at that's tested here" {
   shown = readme.utf8_lossy().split_text("```").filter(block => block.contains("fn install_at("))
