@@ -170,8 +170,7 @@ fn first_resized(detours: [Detour], installed: [Detour]) -> Detour? {
 
 fn code_size(detour: Detour) -> Int { detour.added_end - detour.added_at }
 
-// The rest is the rules as the claims state them. It's never built, and calls none of the code
-// above.
+// Below are the rules as the claims state them. They're never built, and call none of the code.
 
 // Whether `merged` has the added corrections, and then each installed one at its full length, with
 // all of its words that no added one covers.
@@ -209,7 +208,7 @@ spec fn is_resized(image: [u16], insertion: Insertion, installed: [Detour]) -> B
   }
 }
 
-// The same, going by where the insertion has been laid out.
+// The same as `is_resized`, but going by where the insertion has been laid out.
 spec fn changes_length(detour: Detour, installed: [Detour]) -> Bool {
   any earlier in installed {
     earlier.address == detour.address

@@ -17,6 +17,8 @@ pub data Insertion { address: u16, words: List<u16>, local: List<Int> = [] }
 // `jump_at`, which is the lowest address in the finished image from which two words read as one.
 pub data BadInsertion { position: Size, flaw: Flaw, jump_at: u16? = none }
 
+// Callers can see the order of these rows, so a new one goes last. `insert` has the order in which
+// they're looked for.
 pub table Flaw        | description: Str {
   illegal_instruction | "would move an illegal instruction"
   past_end            | "would move an instruction that isn't wholly inside the image"

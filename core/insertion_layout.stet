@@ -19,8 +19,8 @@ fn lay_out(image: [u16], insertions: [Insertion], installed: [Detour]) -> Layout
 }
 
 // Added code goes in order of this. Installed code ranks by where it starts, and new code by its
-// insertion's address. No code starts as high as `address_count`, so adding that puts new code
-// last.
+// insertion's address. No code starts as high as `address_count`, so adding that to the address
+// puts all of the new code after all of the installed code.
 fn rank(address: u16, installed: [Detour]) -> Int {
   proved require are_by_address(installed)
 

@@ -210,8 +210,7 @@ internal fn differences(before: [u16], after: [u16]) -> List<u16> {
   addresses
 }
 
-// Gives each span a patch register, and copies the words of those that are diverted to spare
-// memory.
+// Gives each span a patch register, and copies the diverted words to spare memory.
 fn fill_registers(
   firmware: Firmware,
   corrections: [Correction],
